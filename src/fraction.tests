@@ -1,0 +1,34 @@
+fn number(text: Str) -> Fraction { parse(text) else panic("the test's number is valid") }
+
+test "every way to write a number gives its lowest terms" {
+  expect "{number(each("3/10", "6/20", "0.3", ".30", "30%", "30.0%"))}" == "3/10"
+  expect "{number("-2.50")}" == "-5/2"
+  expect "{number(each("0", "-0", "0/7", "0%"))}" == "0"
+}
+
+test "anything else isn't a number" {
+  text =
+    each("", "-", ".", "%", "1/0", "1/-2", "--1", "1.2.3", "1/2%", "5%%", "1e3", "1,000", "1 2")
+  expect parse(text) is none
+}
+
+test "nothing is rounded" {
+  expect sum([number("0.1"), number("0.2")]) == number("0.3")
+
+  tiny = number("1/1{"0".repeat(60)}")
+  expect whole(1).is_below(whole(1).plus(tiny))
+  expect tiny.times(tiny).divided_by(tiny) == tiny
+}
+
+type Positive = Int where 1 <= it <= 1000
+
+test "arithmetic agrees with whole numbers" (a: i16, b: Positive, c: Positive, d: Positive) {
+  left = number("{a}/{b}")
+  right = number("{c}/{d}")
+  expect left.plus(right) == number("{a * d + c * b}/{b * d}")
+  expect left.times(right) == number("{a * c}/{b * d}")
+  expect left.divided_by(right) == number("{a * d}/{b * c}")
+  expect left.is_below(right) == (a * d < c * b)
+}
+
+expect normalized([number("24%"), number("7%")]) == [number("24/31"), number("7/31")]
