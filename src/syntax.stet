@@ -1,0 +1,90 @@
+// Splits a network's text into entries. An entry is a heading, and the indented lines below it.
+
+// Something that the instructor has to mend. Lines count from 1.
+pub data Mistake { line: Int, message: Text }
+
+pub data Line { number: Int, text: Text }
+
+pub fn Line.mistake(self, message: Str) -> Mistake { Mistake { line: @number, message } }
+
+pub type Keyword = title | unit | choice | chance | cost
+
+// `heading`, `given` and `knows` hold what follows their first word.
+pub data Entry {
+  keyword: Keyword,
+  heading: Line,
+  given: Line? = none,
+  knows: Line? = none,
+  rows: List<Line> = [],
+}
+
+pub fn entries(source: Str) -> List<Entry> {
+  var found = List<Entry>()
+  for index, raw in source.trim_prefix("\u{feff}").lines() {
+    line = Line { number: index + 1, text: without_comment(raw.words().list().join(" ")) }
+    if line.text.is_empty() { continue }
+    if line.text.chars.any(char => char.is_unsafe_to_print()) {
+      fail line.mistake("this line has a control character")
+    }
+
+    if raw[0].is_space() {
+      if found.is_empty() {
+        fail line.mistake("this indented line has no heading above it")
+      }
+
+      found[found.size - 1].add_detail(line)
+    } else {
+      found.push(start_entry(line))
+    }
+  }
+
+  found
+}
+
+// A # inside a line only begins a comment if it stands alone, so that "path #3" can be a name.
+fn without_comment(text: Str) -> Text {
+  if text.starts_with("#") { "" } else { text.cut_text(" # ").0.trim_suffix(" #") }
+}
+
+fn start_entry(line: Line) -> Entry {
+  (word, rest) = line.text.cut(' ')
+  keyword = Keyword.from_name(word)
+    else fail line.mistake("expected title, unit, choice, chance or cost, or an indented line")
+  text = rest else fail line.mistake("expected something after '{word}'")
+  Entry { keyword, heading: Line { number: line.number, text } }
+}
+
+fn Entry.add_detail(edit self, line: Line) {
+  if @keyword is :title | :unit { fail line.mistake("a {@keyword} has no indented lines") }
+
+  (word, some(text)) = line.text.cut(' ') else return @rows.push(line)
+  if line.text.has(':') or word is not "given" | "knows" { return @rows.push(line) }
+  if word == "knows" and @keyword != :choice { fail line.mistake("only a choice has 'knows'") }
+
+  edit list = if word == "given" { @given } else { @knows }
+  if list is not none {
+    fail line.mistake("this {@keyword} already has a '{word}' line")
+  }
+
+  list = Line { number: line.number, text }
+}
+
+// Checks a name that was written on this line.
+pub fn Line.name(self, written: Str) -> Text {
+  name = written.trim()
+  if name.is_empty() { fail @mistake("a name is missing") }
+  if name == "*" or name.has(',') or name.has(':') { fail @mistake("'{name}' can't be a name") }
+  name
+}
+
+// Reads different names with commas between them.
+pub fn Line.names(self, written: Str) -> List<Text> {
+  var names = List<Text>()
+  for part in written.split(',') {
+    name = @name(part)
+    if names.has(name) { fail @mistake("'{name}' is listed twice") }
+    names.push(name)
+  }
+
+  names
+}

@@ -1,0 +1,38 @@
+fn refusal(source: Str) -> Text {
+  _ = entries(source) catch mistake { return "{mistake.line}: {mistake.message}" }
+  "accepted"
+}
+
+test "indented lines belong to the heading above them" {
+  source =
+    "\u{feff}# A drill\r\nchoice  path #3: a, b # why\r\n\r\n\tknows x\n  given y\n  given up: a #"
+  expect entries(source) == [
+    Entry {
+      keyword: :choice,
+      heading: Line { number: 2, text: "path #3: a, b" },
+      knows: Line { number: 4, text: "x" },
+      given: Line { number: 5, text: "y" },
+      rows: [Line { number: 6, text: "given up: a" }],
+    },
+  ]
+}
+
+test "a line that's out of place is refused" {
+  expect refusal("\n  a") == "2: this indented line has no heading above it"
+  expect refusal("event x")
+    == "1: expected title, unit, choice, chance or cost, or an indented line"
+  expect refusal("cost") == "1: expected something after 'cost'"
+  expect refusal("title x\n  y") == "2: a title has no indented lines"
+  expect refusal("chance x\n  knows y") == "2: only a choice has 'knows'"
+  expect refusal("cost x\n  given y\n  given z") == "3: this cost already has a 'given' line"
+  expect refusal("title \u{1b}[2J") == "1: this line has a control character"
+}
+
+test "names are trimmed, and can't be mistaken for punctuation or each other" {
+  line = Line { number: 7, text: "" }
+  expect line.names(" close now , wait") == ["close now", "wait"]
+  expect line.names("a,") fails Mistake { line: 7, message: "a name is missing" }
+  expect line.names("a, *") fails Mistake { line: 7, message: "'*' can't be a name" }
+  expect line.names("6:00") fails Mistake { line: 7, message: "'6:00' can't be a name" }
+  expect line.names("a, b, a") fails Mistake { line: 7, message: "'a' is listed twice" }
+}
