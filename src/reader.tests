@@ -1,0 +1,58 @@
+const storm: Str = embed "../examples/storm.txt"
+const slab = "chance slab: weak, strong\n  1/4 weak, 3/4 strong\n"
+
+fn refusal(source: Str) -> Text {
+  _ = read(source) catch mistake { return "{mistake.line}: {mistake.message}" }
+  "accepted"
+}
+
+test "the example is read" {
+  parsed = read(storm)
+  expect parsed.title == "Storm morning on Larch Pass" and parsed.unit == "thousands of dollars"
+  expect parsed.variables.map(variable => variable.name)
+    == ["first move", "slab", "test pit", "nearby slopes", "road", "avalanche"]
+
+  dug_weak_open_hit: List<Size> = [2, 0, 0, 2, 1, 0]
+  expect parsed.variables[2].kind is :chance(pit)
+    and "{pit.at(dug_weak_open_hit)}" == "[4/5, 1/5, 0]"
+  expect parsed.variables[3].kind is :chance(slopes)
+    and "{slopes.at(dug_weak_open_hit)}" == "[0, 0, 1]"
+  expect parsed.variables[4].kind is :choice(offered, [2, 3]) and offered.at([0]) == [0]
+  expect parsed.costs.map(costs => "{costs.at(dug_weak_open_hit)}") == ["5", "400"]
+}
+
+test "an outcome's name may begin with a number" {
+  expect refusal("chance snow: 30 cm, 60 cm\n  {each("30 cm", "1/3 30 cm, 2/3 60 cm")}")
+    == "accepted"
+}
+
+test "chances that don't total exactly one are refused" {
+  heading = "chance slab: weak, strong\n  "
+  expect refusal(heading + "0.333 weak, 2/3 strong") == "2: these chances total 2999/3000, not 1"
+  expect refusal(heading + "60% weak, 60% strong") == "2: these chances total 6/5, not 1"
+  expect refusal(heading + "3/2 weak, -1/2 strong") == "2: a chance can't be negative"
+  expect refusal(heading + "1/2 weak, 1/2 weak") == "2: 'weak' is listed twice"
+  expect refusal(heading + "1/2, 1/2") == "2: expected a chance such as '1/4 weak', but found '1/2'"
+  expect refusal(heading + "1 soft") == "2: 'slab' has no 'soft', only: weak, strong"
+}
+
+test "a mistake in a heading is refused" {
+  expect refusal("") == "1: there's no choice or chance to draw"
+  expect refusal("choice road") == "1: expected 'choice NAME: FIRST, SECOND, ...'"
+  expect refusal(slab + "choice slab: a") == "3: there's already a choice or chance called 'slab'"
+  expect refusal(slab + "title a\ntitle b") == "4: there's already a title"
+  expect refusal(slab + "cost fee: 5") == "3: 'fee: 5' can't be a name"
+}
+
+test "a mistake in a table is refused" {
+  expect refusal(slab + "cost fee") == "3: this cost needs an indented row"
+  expect refusal(slab + "cost fee\n  weak: 1") == "4: a row with a colon needs a 'given' line"
+  expect refusal(slab + "cost fee\n  given wind") == "4: there's no choice or chance called 'wind'"
+
+  costs = slab + "cost fee\n  given slab\n  "
+  expect refusal(costs + "weak: 1") == "3: this cost has no row for 'strong'"
+  expect refusal(costs + "*: 0\n  weak: 1") == "6: the rows above already cover this one"
+  expect refusal(costs + "*: $5") == "5: expected a cost such as 40, 2.5 or -1/3, but found '$5'"
+  expect refusal(costs + each("1", "weak, weak: 1"))
+    == "5: expected a value or * for each of 'slab', and then a colon"
+}
