@@ -1,0 +1,110 @@
+// Puts a network's variables in the order that the forecaster would learn them.
+import graph { Graph }
+import ./network { Variable }
+import ./syntax { Mistake }
+
+// Nothing is forgotten, so a choice knows the earlier choices, and all that they knew.
+spec fn is_known_at(variables: [Variable], choice: Int, other: Size) -> Bool {
+  if variables[other].is_choice() { return other < choice }
+  any earlier, variable in variables { earlier <= choice and variable.knows().has(other) }
+}
+
+// Nothing comes before a choice unless the forecaster knows it by then.
+spec fn never_peeks(variables: [Variable], steps: [Size]) -> Bool {
+  every late, choice in steps {
+    if variables[choice].is_choice() {
+      every early in 0..late { is_known_at(variables, choice, steps[early]) }
+    }
+  }
+}
+
+// All that a choice's options depend on comes before it.
+spec fn settles_options(variables: [Variable], steps: [Size]) -> Bool {
+  every late, choice in steps {
+    if variables[choice].is_choice() {
+      every needed in variables[choice].given() {
+        any early in 0..late { steps[early] == needed }
+      }
+    }
+  }
+}
+
+// Each choice comes just after what's newly observed for it. The chances that no choice observes
+// come last, with causes before their effects.
+pub fn order(variables: [Variable]) -> List<Size> {
+  claim if succeeds { result.all(step => step < variables.size) }
+  claim if succeeds { never_peeks(variables, result) }
+  claim if succeeds { settles_options(variables, result) }
+
+  by_cause = causes_first(variables)
+  var learned = List<Size>()
+  for choice, variable in variables {
+    invariant every step in learned {
+      step < variables.size and is_known_at(variables, choice, step)
+    }
+
+    invariant never_peeks(variables, learned)
+    invariant settles_options(variables, learned)
+
+    if not variable.is_choice() { continue }
+
+    for seen in variable.knows() { check_observable(variables, choice, seen) }
+    learn_chances(edit learned, variable.knows(), variables)
+    if variable.given().first_where(needed => not learned.has(needed)) is some(unseen) {
+      fail refusal(variable, "depends on '{variables[unseen].name}', which isn't known by then")
+    }
+
+    learned.push(choice)
+  }
+
+  learn_chances(edit learned, by_cause, variables)
+  learned
+}
+
+// Adds those of `events` that are chances, and haven't been learned yet.
+fn learn_chances(edit learned: List<Size>, events: [Size], variables: [Variable]) {
+  claim (old learned).is_prefix_of(learned)
+  claim every at in (old learned).size..learned.size {
+    learned[at] < variables.size
+      and not variables[learned[at]].is_choice()
+      and events.has(learned[at])
+  }
+
+  for event in events {
+    if not variables[event].is_choice() { learned.push_unique(event) }
+  }
+}
+
+fn refusal(variable: Variable, reason: Str) -> Mistake {
+  Mistake { line: variable.line, message: "'{variable.name}' {reason}" }
+}
+
+fn causes_first(variables: [Variable]) -> List<Size> {
+  causes = Graph.of(variables, (edit edges, variable) => {
+    for cause in variable.given() { edges.add(cause) }
+  })
+
+  sorted = causes.reverse_toposort() catch cycle {
+    names = (cycle.nodes + [cycle.nodes[0]]).map(variable => variables[variable].name)
+    fail refusal(variables[cycle.nodes[0]], "influences itself: {names.join(" given ")}")
+  }
+
+  sorted.map(variable => Size(variable))
+}
+
+// An event can't be observed until every choice that influences it has been made.
+fn check_observable(variables: [Variable], choice: Size, seen: Size) {
+  pending = graph.first_reachable(
+    [seen],
+    cause => variables[cause].is_choice() and cause >= choice,
+    effect => copy variables[effect].given(),
+  ) else return
+
+  reason: Text = if pending == seen {
+    "which hasn't been chosen yet"
+  } else {
+    "which isn't settled until '{variables[pending].name}' is chosen"
+  }
+
+  fail refusal(variables[choice], "can't know '{variables[seen].name}', {reason}")
+}
