@@ -1,3 +1,4 @@
+import ./model { Model }
 import ./reader
 import ./tree { Node }
 
@@ -59,4 +60,81 @@ test "an observation that can't happen has no branch" {
 
   expect chances(solved.after([])) == "[1/3, 2/3]"
   expect solved.after(["soft", "open"]).kind == :ending
+}
+
+fn ratio(top: Int, bottom: Int) -> Fraction {
+  fraction.parse("{top}/{bottom}") else panic("the model's history is possible")
+}
+
+fn Fan.event_at(self, node: Node) -> Int {
+  @steps[node.step].name.to_int() else panic("the model's events are named by number")
+}
+
+// The weight of the worlds that agree with `world` on the events in `history`. The choices that
+// haven't been made yet are held at their first option.
+fn weight_of(generated: Model, worlds: [List<Int>], world: [Int], history: [Int]) -> Int {
+  worlds.sum(other => {
+    agrees = every id, event in generated.events {
+      if history.has(id) { other[id] == world[id] } else { not event.is_choice or other[id] == 0 }
+    }
+
+    if agrees { generated.weight(other) } else { 0 }
+  })
+}
+
+test "every possible world has a path with the right chances and cost, and no peeking" (seed: u64) {
+  generated = model.generate(seed)
+  solved = unfold(reader.read(generated.source()))
+  worlds = generated.combinations(generated.ids())
+  for world in worlds {
+    if generated.weight(world) == 0 or not generated.is_offered(world) { continue }
+
+    var id = solved.root, history = List<Int>()
+    while solved.tree.nodes[id].kind != :ending {
+      node = solved.tree.nodes[id]
+      event = solved.event_at(node)
+      at = node.branches.find_where(branch => branch.state == world[event])
+        else panic("a possible world has lost its branch")
+
+      if node.kind is :chance(listed) {
+        before = weight_of(generated, worlds, world, history)
+        expect listed[at] == ratio(weight_of(generated, worlds, world, history + [event]), before)
+      } else {
+        sees = generated.events[event].sees
+        expect history.all(
+          past => sees.has(past) or (generated.events[past].is_choice and past < event)
+        )
+      }
+
+      history.push(event)
+      id = node.branches[at].next
+    }
+
+    expect solved.tree.nodes[id].cost == ratio(generated.cost(world), 1)
+  }
+}
+
+// Whether a forecaster who always takes the first thickened option can end up in this world.
+fn Fan.leads_to(self, world: [Int]) -> Bool {
+  var id = @root
+  while @tree.nodes[id].kind != :ending {
+    node = @tree.nodes[id]
+    at = node.branches.find_where(branch => branch.state == world[@event_at(node)])
+      else return false
+    if node.kind is :choice(is_chosen) and is_chosen.find(true) != at { return false }
+    id = node.branches[at].next
+  }
+
+  true
+}
+
+test "no plan is cheaper than the thickened one" (seed: u64) {
+  generated = model.generate(seed)
+  solved = unfold(reader.read(generated.source()))
+  cheapest = generated.cheapest()
+  expect solved.after([]).cost == ratio(cheapest, generated.scale())
+
+  reached = generated.combinations(generated.ids()).filter(world => solved.leads_to(world))
+  expect reached.sum(world => generated.weight(world) * generated.cost(world)) == cheapest
+  expect reached.all(world => generated.weight(world) == 0 or generated.is_offered(world))
 }

@@ -1,0 +1,159 @@
+// Small random networks, and a slow, obvious way to solve them. It shares no code with the program:
+// it counts in whole numbers, never reverses a chance, and tries every possible plan.
+import random
+
+// Chances are counted in quarters, and costs are small, so that zeros and ties are common.
+pub const quarters = 4
+
+// There's a row for each combination of `given`. It holds a chance's quarters for each state, or 1
+// for each option that's on offer, or a single cost.
+pub data Grid { given: List<Int>, rows: List<List<Int>> }
+
+// `sees` has all the chances that a choice has observed, and `news` those since the last choice.
+pub data Event { size: Int, is_choice: Bool, sees: List<Int>, news: List<Int>, grid: Grid }
+
+pub data Model { events: List<Event> = [], costs: List<Grid> = [] }
+
+pub fn generate(seed: u64) -> Model {
+  var rng = random.new(seed), model = Model {}, seen = List<Int>(), chosen = List<Int>()
+  for id in 0..3 + rng.below(4) {
+    is_choice = chosen.size < 2 and rng.below(3) == 0
+    size = if is_choice and chosen.size > 0 { 2 } else { 2 + rng.below(3) / 2 }
+    var news = List<Int>()
+    for other, event in model.events {
+      // Two observations with two outcomes each keep the plans few enough to try them all.
+      can_see = is_choice and not event.is_choice and event.size == 2 and not seen.has(other)
+      if can_see and seen.size < 2 and rng.below(2) == 0 {
+        seen.push(other)
+        news.push(other)
+      }
+    }
+
+    given = some_of(if is_choice { seen + chosen } else { model.ids() }, edit rng)
+    rows = model.combinations(given).map(_ => {
+      var row = List.filled(size, 0)
+      for _ in 0..quarters { row[rng.below(size)] += 1 }
+      if is_choice { row.map(count => min(count, 1)) } else { row }
+    })
+
+    model.events.push(Event { size, is_choice, sees: seen, news, grid: Grid { given, rows } })
+    if is_choice { chosen.push(id) }
+  }
+
+  for _ in 0..2 {
+    given = some_of(model.ids(), edit rng)
+    rows = model.combinations(given).map(_ => List.filled(1, rng.below(6) - 1))
+    model.costs.push(Grid { given, rows })
+  }
+
+  model
+}
+
+fn some_of(ids: [Int], edit rng: random.Rng) -> List<Int> { ids.filter(_ => rng.below(2) == 0) }
+
+pub fn Model.ids(self) -> List<Int> { List.filled_by(@events.size, id => id) }
+
+pub fn Model.combinations(self, ids: [Int]) -> List<List<Int>> {
+  tuples(ids.map(id => @events[id].size))
+}
+
+fn tuples(sizes: [Int]) -> List<List<Int>> {
+  var found: List<List<Int>> = [[]]
+  for size in sizes {
+    found = found.flat_map(start => List.filled_by(size, state => start + [state]))
+  }
+
+  found
+}
+
+// A world has a state for every event.
+fn Model.position(self, ids: [Int], world: [Int]) -> Int {
+  var position = 0
+  for id in ids { position = position * @events[id].size + world[id] }
+  position
+}
+
+fn Model.entry(self, id: Int, world: [Int]) -> Int {
+  grid = @events[id].grid
+  grid.rows[@position(grid.given, world)][world[id]]
+}
+
+// The world's chance, given its choices, is this over `scale`.
+pub fn Model.weight(self, world: [Int]) -> Int {
+  var weight = 1
+  for id, event in @events {
+    if not event.is_choice { weight *= @entry(id, world) }
+  }
+
+  weight
+}
+
+pub fn Model.scale(self) -> Int { quarters.pow(@events.count(event => not event.is_choice)) }
+
+pub fn Model.is_offered(self, world: [Int]) -> Bool {
+  every id, event in @events { not event.is_choice or @entry(id, world) == 1 }
+}
+
+pub fn Model.cost(self, world: [Int]) -> Int {
+  @costs.sum(grid => grid.rows[@position(grid.given, world)][0])
+}
+
+// A plan gives each choice an option for each combination of what it has seen. Returns the lowest
+// expected cost of any plan, times `scale`.
+pub fn Model.cheapest(self) -> Int {
+  possible = @combinations(@ids()).filter(world => @weight(world) > 0)
+  @cheapest_among(possible, @ids().filter(id => @events[id].is_choice))
+    else panic("every choice has an option")
+}
+
+fn Model.cheapest_among(self, worlds: [List<Int>], choices: [Int]) -> Int? {
+  [choice, ..] = choices else {
+    if not worlds.all(world => @is_offered(world)) { return none }
+    return worlds.sum(world => @weight(world) * @cost(world))
+  }
+
+  event = @events[choice]
+  tuples(@combinations(event.sees).map(_ => event.size))
+    .filter_map(rule => {
+      followed = worlds.filter(world => world[choice] == rule[@position(event.sees, world)])
+      @cheapest_among(followed, choices[1..])
+    })
+    .min()
+}
+
+fn listed(prefix: Str, numbers: [Int]) -> Text {
+  numbers.map(number => "{prefix}{number}").join(", ")
+}
+
+fn Model.grid_text(self, grid: Grid, row_text: fn([Int]) -> Text) -> Text {
+  if grid.given.is_empty() { return "  {row_text(grid.rows[0])}\n" }
+
+  var text = "  given {listed("", grid.given)}\n"
+  for at, states in @combinations(grid.given) {
+    text += "  {listed("s", states)}: {row_text(grid.rows[at])}\n"
+  }
+
+  text
+}
+
+// Each event is named by its number. The chances are written with effects above their causes.
+pub fn Model.source(self) -> Text {
+  var text = ""
+  for id, event in @events {
+    states = List.filled_by(event.size, state => state)
+    if event.is_choice {
+      text += "choice {id}: {listed("s", states)}\n"
+      if event.news.size > 0 { text += "  knows {listed("", event.news)}\n" }
+      text += @grid_text(event.grid, row => listed("s", states.filter(state => row[state] == 1)))
+    } else {
+      rows = @grid_text(
+        event.grid,
+        row => states.map(state => "{row[state]}/{quarters} s{state}").join(", "),
+      )
+      text = "chance {id}: {listed("s", states)}\n{rows}{text}"
+    }
+  }
+
+  for grid in @costs { text += "cost fee\n{@grid_text(grid, row => "{row[0]}")}" }
+  text
+}
