@@ -170,3 +170,25 @@ pub Fraction is Shown {
     if @denominator.to_int() == 1 { "{@numerator}" } else { "{@numerator}/{@denominator}" }
   }
 }
+
+// Counts in units of the last place.
+fn Fraction.rounded(self, places: Size) -> Integer {
+  @numerator.mul(power_of_ten(places)).div_rounded(@denominator, :half_up)
+    else panic("a denominator isn't zero")
+}
+
+pub fn Fraction.rounds_like(self, other: Fraction, places: Size) -> Bool {
+  @rounded(places) == other.rounded(places)
+}
+
+// Writes a decimal with at most this many places. One that had to be rounded begins with ≈.
+pub fn Fraction.decimal(self, places: Size) -> Text {
+  rounded = @rounded(places)
+  digits = rounded.magnitude.decimal().pad_start(places + 1, '0')
+  point = digits.size - places
+  var written = "{if rounded.negative { "-" } else { "" }}{digits[..point]}.{digits[point..]}"
+  if quotient(rounded, power_of_ten(places)) != self { return "≈{written.trim_suffix(".")}" }
+
+  while written.ends_with("0") { _ = written.pop() }
+  written.trim_suffix(".")
+}

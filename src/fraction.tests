@@ -32,3 +32,10 @@ test "arithmetic agrees with whole numbers" (a: i16, b: Positive, c: Positive, d
 }
 
 expect normalized([number("24%"), number("7%")]) == [number("24/31"), number("7/31")]
+
+test "a decimal says when it was rounded" {
+  expect ["400", "0", "-1/20", "2/3", "-2/3", "9.999", "-0.001"].map(
+    text => number(text).decimal(2)
+  ) == ["400", "0", "-0.05", "≈0.67", "≈-0.67", "≈10.00", "≈0.00"]
+  expect ["100", "27.5"].map(text => number(text).decimal(0)) == ["100", "≈28"]
+}
