@@ -171,9 +171,9 @@ pub Fraction is Shown {
   }
 }
 
-// Counts in units of the last place.
+// Counts in units of the last place. Halves go to even, so two rounded chances still total 100%.
 fn Fraction.rounded(self, places: Size) -> Integer {
-  @numerator.mul(power_of_ten(places)).div_rounded(@denominator, :half_up)
+  @numerator.mul(power_of_ten(places)).div_rounded(@denominator, :half_even)
     else panic("a denominator isn't zero")
 }
 

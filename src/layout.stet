@@ -4,10 +4,10 @@
 // Lines only bend or cross in the gutters between columns.
 import ./tree { Node, NodeId }
 
-pub const branch_height = 34
-const fork_padding = 10
+pub const branch_height = 44
+const fork_padding = 8
 const ending_height = 28
-const lane_height = 14
+const lane_height = 20
 const relaxing_rounds = 40
 
 // A place in a column. It holds `node`, or a lane for all the branches on their way to that node.

@@ -3,6 +3,7 @@
 import cli
 import io
 import system
+import ./drawing
 import ./fan
 import ./outline
 import ./reader
@@ -11,6 +12,7 @@ import ./reader
 data Options {
   network: cli.FileOrDash,  // the network to read, or - for standard input
   out: cli.File?,           // save to this file, and don't print
+  text: Bool,               // write a text outline in place of the SVG
 }
 
 Options is cli.Cli { network as "NETWORK", out as "-o --out" }
@@ -37,7 +39,7 @@ fn main() -> u8 {
     return report_error(1, "line {mistake.line}: {mistake.message}")
   }
 
-  output = outline.write(solved)
+  output = if options.text { outline.write(solved) } else { drawing.draw(solved) }
   io.save_or_print(options.out?.path(), add => add(output)) catch e {
     return report_error(3, "{e}")
   }

@@ -12,11 +12,20 @@ fn refused(exit_code: u8, message: Str) -> CommandResult {
   CommandResult { exit_code, stderr: "fans: {message}\n" }
 }
 
-test "the result is printed or saved" with scenarios {
+test "the picture is printed or saved" with scenarios {
+  picture = drawing.draw(fan.unfold(reader.read(road)))
   with_tool(() => {
-    expect run_command("road") == CommandResult { stdout: road_outline }
-    expect run_command("-", input: road) == CommandResult { stdout: road_outline }
+    expect run_command("road") == CommandResult { stdout: picture }
     expect run_command("road -o saved") == CommandResult {}
+    expect read_file("saved") == picture
+  })
+}
+
+test "the outline is printed or saved" with scenarios {
+  with_tool(() => {
+    expect run_command("road --text") == CommandResult { stdout: road_outline }
+    expect run_command("- --text", input: road) == CommandResult { stdout: road_outline }
+    expect run_command("road --text -o saved") == CommandResult {}
     expect read_file("saved") == road_outline
   })
 }

@@ -63,5 +63,5 @@ fn Outline.add_node(edit self, id: NodeId, indent: Str) {
 fn branch_text(fork: Node, at: Size, name: Str) -> Text {
   if fork.kind is :chance(chances) { return "─ {chances[at]} {name}" }
   if not fork.may_follow(at) { return "─ {name}" }
-  if fork.is_tie() { "━ {name} (tie)" } else { "━ {name} (best)" }
+  if fork.is_tied_at(at) { "━ {name} (tie)" } else { "━ {name} (best)" }
 }

@@ -94,8 +94,8 @@ fn mark_cheapest(costs: [Fraction]) -> List<Bool> {
   costs.map(cost => not costs.any(other => other.is_below(cost)))
 }
 
-pub fn Node.is_tie(self) -> Bool {
-  @kind is :choice(is_chosen) and is_chosen.count(chosen => chosen) > 1
+pub fn Node.is_tied_at(self, branch: Size) -> Bool {
+  @kind is :choice(is_chosen) and is_chosen[branch] and is_chosen.count(chosen => chosen) > 1
 }
 
 // Whether a forecaster who's at this node, and chooses well, might go along this branch.

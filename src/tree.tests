@@ -17,7 +17,8 @@ test "a chance fork costs the average of its branches" {
 test "every cheapest option is chosen, and the plan goes only there" {
   var tree = Tree()
   fork = tree.add_choice(1, tree.endings(["-1/2", "0", "-0.5"]))
-  expect tree.nodes[fork].kind == :choice([true, false, true]) and tree.nodes[fork].is_tie()
+  expect tree.nodes[fork].kind == :choice([true, false, true])
+  expect [0, 1, 2].map(at => tree.nodes[fork].is_tied_at(at)) == [true, false, true]
   expect tree.nodes[fork].cost == number("-1/2")
   expect tree.reached_by_plan(fork) == [true, false, true]
 }
@@ -25,7 +26,7 @@ test "every cheapest option is chosen, and the plan goes only there" {
 test "a near miss isn't a tie" {
   var tree = Tree()
   fork = tree.add_choice(1, tree.endings(["1/3", "0.{"3".repeat(40)}"]))
-  expect tree.nodes[fork].kind == :choice([false, true]) and not tree.nodes[fork].is_tie()
+  expect tree.nodes[fork].kind == :choice([false, true]) and not tree.nodes[fork].is_tied_at(1)
 }
 
 test "identical forks are shared, but not forks that only cost the same" {

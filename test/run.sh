@@ -20,7 +20,10 @@ expect_text() {
 
 examples=$(dirname "$0")/../examples
 
-expect_exit 0 "$PROGRAM" "$examples/storm.txt"
+expect_exit 0 "$PROGRAM" "$examples/storm.txt" -o storm.svg
+expect_text storm.svg 'Lowest expected cost: 31.4'
+
+expect_exit 0 "$PROGRAM" "$examples/storm.txt" --text
 expect_text out 'dig a pit (best) → test pit: 31.4'
 
 printf 'choice road: closed, open\n  knows road\n' > peeking
