@@ -86,9 +86,11 @@ fn Walk.unfold_from(edit self, step: Size) -> Subtree? {
       panic("a choice can't change the chance of what was observed before it")
     }
 
+    // allow(slow-guard): adding a fork visits each of its branches anyway.
     return Subtree { root: @tree.add_choice(step, branches), weight: weights[0] }
   }
 
+  // allow(slow-guard): adding a fork visits each of its branches anyway.
   Subtree { root: @tree.add_chance(step, branches, weights), weight: fraction.sum(weights) }
 }
 
