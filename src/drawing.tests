@@ -96,3 +96,17 @@ test "in any picture, chances total one and just the cheapest options are thick"
     }
   }
 }
+
+test "a damaged network is drawn, or refused at one of its lines" (position: u16, new_byte: u8?) {
+  var damaged = copy storm.bytes
+  index = Int(position) % damaged.size
+  if new_byte is some(byte) { damaged[index] = byte } else { damaged.truncate(index) }
+
+  source = damaged.utf8_lossy()
+  solved = fan.unfold(reader.read(source)) catch mistake {
+    expect 1 <= mistake.line <= max(source.lines().size, 1)
+    return
+  }
+
+  expect draw(solved).ends_with("</svg>\n")
+}

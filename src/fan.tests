@@ -1,3 +1,4 @@
+import random
 import ./model { Model }
 import ./reader
 import ./tree { Node }
@@ -137,4 +138,42 @@ test "no plan is cheaper than the thickened one" (seed: u64) {
   reached = generated.combinations(generated.ids()).filter(world => solved.leads_to(world))
   expect reached.sum(world => generated.weight(world) * generated.cost(world)) == cheapest
   expect reached.all(world => generated.weight(world) == 0 or generated.is_offered(world))
+}
+
+test "however it's wired, a network is refused exactly when it couldn't be played out" (seed: u64) {
+  var rng = random.new(seed), source = ""
+  events: List<Text> = ["a", "b", "c", "d"]
+  var waits_for = Map<Text, List<Text>>(), known = List<Text>(), peeks = false
+  for event in events {
+    is_choice = rng.below(2) == 0
+    given = events.filter(_ => rng.below(7) == 0)
+    knows = events.filter(_ => is_choice and rng.below(5) == 0)
+    source += "{if is_choice { "choice" } else { "chance" }} {event}: yes, no\n"
+    if knows.size > 0 { source += "  knows {knows.join(", ")}\n" }
+    if given.size > 0 {
+      source += "  given {given.join(", ")}\n  {given.map(_ => "no").join(", ")}: no\n"
+      source += "  {given.map(_ => "*").join(", ")}:"
+    }
+
+    source += if is_choice { "  yes, no\n" } else { "  1/3 yes, 2/3 no\n" }
+    waits_for[event] = if is_choice { known + knows } else { given }
+    if is_choice {
+      peeks = peeks or given.any(needed => not (known + knows).has(needed))
+      known += knows + [event]
+    }
+  }
+
+  var happened = Set<Text>()
+  for _ in events {
+    for event, earlier in waits_for {
+      if earlier.all(other => happened.has(other)) { happened.add(event) }
+    }
+  }
+
+  wired = reader.read(source)
+  if peeks or happened.size < events.size {
+    expect unfold(wired) fails
+  } else {
+    expect unfold(wired).steps.map(step => step.name).sorted() == events
+  }
 }
