@@ -11,3 +11,14 @@
 4. A thickened choice has the lowest expected cost, and every option that ties with it is thickened too.
 5. Identical endings are drawn once, and sharing them changes no chance and no cost.
 6. A network with a mistake in it is refused, with the line at fault. Nothing is guessed or rescaled.
+
+## Other rules that a user would notice
+- Every cost that's shown is a total, which includes what was spent on the way there.
+- An outcome that can't happen has no branch. A chance whose outcomes all lead to the identical remainder has no fork, but a choice with one option is still shown.
+- The cheapest option is thickened at every choice. Off the cheapest plan, it's thick and gray.
+- A rounded number begins with ≈, and a half rounds to even. A node's tooltip has its exact cost.
+- Costs have up to two decimal places, or more if a near miss would look like a tie. Percentages have up to one, or more if they'd look like 0 or 100.
+- A table needs a row even for a combination that can't happen, and a row that can never match first is refused.
+- A # begins a comment at the start of a line, or where it stands alone, so "path #3" is a name.
+- Names are case-sensitive, and a run of spaces counts as one.
+- `--out` refuses to overwrite the network file, and a run that fails leaves the old picture alone.
