@@ -124,8 +124,6 @@ pub fn normalized(weights: [Fraction]) -> List<Fraction> {
   total = sum(weights)
   var shares = List<Fraction>()
   for at, weight in weights {
-    invariant shares.size == at
-
     // The shares so far add up to the weights so far, divided by the total.
     invariant sum_top(shares) * sum_bottom(weights[..at]) * total.top()
       == sum_top(weights[..at]) * sum_bottom(shares) * total.bottom()

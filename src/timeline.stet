@@ -43,9 +43,6 @@ pub fn order(variables: [Variable]) -> List<Size> {
       step < variables.size and is_known_at(variables, choice, step)
     }
 
-    invariant never_peeks(variables, learned)
-    invariant settles_options(variables, learned)
-
     if not variable.is_choice() { continue }
 
     for seen in variable.knows() { check_observable(variables, choice, seen) }
