@@ -49,7 +49,8 @@ A network named `-` is read from standard input. The exit code is 1 for a mistak
 - There can be any number of costs, which are added up. A negative cost is a gain.
 - `title` and `unit` are optional. Names can have spaces, but no commas or colons.
 
-It's meant for small networks, as it walks every possible path. Four million take about 15 seconds.
+It's meant for small networks, as it walks every possible path. Four million take about 15 seconds
+if most of the tree is shared. Half a million with little to share take 2 GB of memory.
 
 ## What's proved and what's tested
 
