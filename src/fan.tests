@@ -111,7 +111,7 @@ test "every possible world has a path with the right chances and cost, and no pe
       id = node.branches[at].next
     }
 
-    expect solved.tree.nodes[id].cost == ratio(generated.cost(world), 1)
+    expect solved.tree.nodes[id].cost == ratio(generated.cost(world), model.sixths)
   }
 }
 
@@ -133,11 +133,16 @@ test "no plan is cheaper than the thickened one" (seed: u64) {
   generated = model.generate(seed)
   solved = unfold(reader.read(generated.source()))
   cheapest = generated.cheapest()
-  expect solved.after([]).cost == ratio(cheapest, generated.scale())
+  expect solved.after([]).cost == ratio(cheapest, model.sixths * generated.scale())
 
   reached = generated.combinations(generated.ids()).filter(world => solved.leads_to(world))
   expect reached.sum(world => generated.weight(world) * generated.cost(world)) == cheapest
   expect reached.all(world => generated.weight(world) == 0 or generated.is_offered(world))
+}
+
+test "the random networks often have what a real exercise has" {
+  models = List.filled_by(100, seed => model.generate(u64(seed)))
+  expect models.count(generated => generated.has_overlap()) >= 20
 }
 
 test "however it's wired, a network is refused exactly when it couldn't be played out" (seed: u64) {

@@ -2,12 +2,17 @@
 // it counts in whole numbers, never reverses a chance, and tries every possible plan.
 import random
 
-// Chances are counted in quarters, and costs are small, so that zeros and ties are common.
+// Chances are counted in quarters, and costs in a few sixths, so that zeros and ties are common.
 pub const quarters = 4
+pub const sixths = 6
 
-// There's a row for each combination of `given`. It holds a chance's quarters for each state, or 1
-// for each option that's on offer, or a single cost.
-pub data Grid { given: List<Int>, rows: List<List<Int>> }
+// A row as it's written, where none stands for a *. It holds a chance's quarters for each state, or
+// 1 for each option that's on offer, or a single cost.
+pub data Row { pattern: List<Int?>, values: List<Int> }
+
+// `cells` has the values for each combination of `given`. The model solves with those, and the
+// program only sees the rows.
+pub data Grid { given: List<Int>, rows: List<Row>, cells: List<List<Int>> }
 
 // `sees` has all the chances that a choice has observed, and `news` those since the last choice.
 pub data Event { size: Int, is_choice: Bool, sees: List<Int>, news: List<Int>, grid: Grid }
@@ -30,26 +35,87 @@ pub fn generate(seed: u64) -> Model {
     }
 
     given = some_of(if is_choice { seen + chosen } else { model.ids() }, edit rng)
-    rows = model.combinations(given).map(_ => {
-      var row = List.filled(size, 0)
-      for _ in 0..quarters { row[rng.below(size)] += 1 }
-      if is_choice { row.map(count => min(count, 1)) } else { row }
+    grid = model.random_grid(given, edit rng, (edit dice) => {
+      var counts = List.filled(size, 0)
+      for _ in 0..quarters { counts[dice.below(size)] += 1 }
+      if is_choice { counts.map(count => min(count, 1)) } else { counts }
     })
 
-    model.events.push(Event { size, is_choice, sees: seen, news, grid: Grid { given, rows } })
+    model.events.push(Event { size, is_choice, sees: seen, news, grid })
     if is_choice { chosen.push(id) }
   }
 
-  for _ in 0..2 {
+  // One cost comes in halves or wholes, and the other in thirds or wholes.
+  for part in [sixths / 2, sixths / 3] {
+    unit = if rng.below(3) == 0 { sixths } else { part }
     given = some_of(model.ids(), edit rng)
-    rows = model.combinations(given).map(_ => List.filled(1, rng.below(6) - 1))
-    model.costs.push(Grid { given, rows })
+    model.costs.push(model.random_grid(given, edit rng, (edit dice) => [
+      unit * (dice.below(6) - 1),
+    ]))
   }
 
   model
 }
 
-fn some_of(ids: [Int], edit rng: random.Rng) -> List<Int> { ids.filter(_ => rng.below(2) == 0) }
+// Each row starts from a cell that's still blank, and its stars take in other blank cells too.
+fn Model.random_grid(
+  self,
+  given: [Int],
+  edit rng: random.Rng,
+  random_values: fn(edit random.Rng) -> List<Int>,
+) -> Grid {
+  combinations = @combinations(given)
+  stars_in_six = rng.below(3)
+  var grid = Grid { given, rows: [], cells: List.filled(combinations.size, []) }
+  var starts = List.filled_by(combinations.size, cell => cell)
+  rng.shuffle(edit starts)
+  for start in starts {
+    if not grid.cells[start].is_empty() { continue }
+
+    var pattern = List<Int?>()
+    for state in combinations[start] {
+      pattern.push(if rng.below(6) < stars_in_six { none } else { state })
+    }
+
+    row = Row { pattern, values: random_values(edit rng) }
+    for cell in @cells_under(given, row) {
+      if grid.cells[cell].is_empty() { grid.cells[cell] = row.values }
+    }
+
+    grid.rows.push(row)
+  }
+
+  grid
+}
+
+fn Model.cells_under(self, given: [Int], row: Row) -> List<Int> {
+  var cells: List<Int> = [0]
+  for column, id in given {
+    size = @events[id].size
+    states: List<Int> = if row.pattern[column] is some(state) {
+      [state]
+    } else {
+      List.filled_by(size, state => state)
+    }
+
+    cells = cells.flat_map(cell => states.map(state => cell * size + state))
+  }
+
+  cells
+}
+
+// Whether two rows of some table match the same combination, and disagree about it.
+pub fn Model.has_overlap(self) -> Bool {
+  any grid in @events.map(event => event.grid) + @costs {
+    grid.rows.any(row => @cells_under(grid.given, row).any(cell => grid.cells[cell] != row.values))
+  }
+}
+
+fn some_of(ids: [Int], edit rng: random.Rng) -> List<Int> {
+  var picked = ids.filter(_ => rng.below(2) == 0)
+  rng.shuffle(edit picked)
+  picked
+}
 
 pub fn Model.ids(self) -> List<Int> { List.filled_by(@events.size, id => id) }
 
@@ -75,7 +141,7 @@ fn Model.position(self, ids: [Int], world: [Int]) -> Int {
 
 fn Model.entry(self, id: Int, world: [Int]) -> Int {
   grid = @events[id].grid
-  grid.rows[@position(grid.given, world)][world[id]]
+  grid.cells[@position(grid.given, world)][world[id]]
 }
 
 // The world's chance, given its choices, is this over `scale`.
@@ -94,12 +160,13 @@ pub fn Model.is_offered(self, world: [Int]) -> Bool {
   every id, event in @events { not event.is_choice or @entry(id, world) == 1 }
 }
 
+// This is in sixths.
 pub fn Model.cost(self, world: [Int]) -> Int {
-  @costs.sum(grid => grid.rows[@position(grid.given, world)][0])
+  @costs.sum(grid => grid.cells[@position(grid.given, world)][0])
 }
 
 // A plan gives each choice an option for each combination of what it has seen. Returns the lowest
-// expected cost of any plan, times `scale`.
+// expected cost of any plan, in sixths and times `scale`.
 pub fn Model.cheapest(self) -> Int {
   possible = @combinations(@ids()).filter(world => @weight(world) > 0)
   @cheapest_among(possible, @ids().filter(id => @events[id].is_choice))
@@ -125,12 +192,16 @@ fn listed(prefix: Str, numbers: [Int]) -> Text {
   numbers.map(number => "{prefix}{number}").join(", ")
 }
 
+fn state_or_star(state: Int?) -> Text {
+  if state is some(number) { "s{number}" } else { "*" }
+}
+
 fn Model.grid_text(self, grid: Grid, row_text: fn([Int]) -> Text) -> Text {
-  if grid.given.is_empty() { return "  {row_text(grid.rows[0])}\n" }
+  if grid.given.is_empty() { return "  {row_text(grid.rows[0].values)}\n" }
 
   var text = "  given {listed("", grid.given)}\n"
-  for at, states in @combinations(grid.given) {
-    text += "  {listed("s", states)}: {row_text(grid.rows[at])}\n"
+  for row in grid.rows {
+    text += "  {row.pattern.map(state_or_star).join(", ")}: {row_text(row.values)}\n"
   }
 
   text
@@ -154,6 +225,9 @@ pub fn Model.source(self) -> Text {
     }
   }
 
-  for grid in @costs { text += "cost fee\n{@grid_text(grid, row => "{row[0]}")}" }
+  for grid in @costs {
+    text += "cost fee\n{@grid_text(grid, row => "{row[0]}/{sixths}")}"
+  }
+
   text
 }
