@@ -77,8 +77,11 @@ test "a rare event doesn't look impossible" {
     == ["1/30000 (≈0.003%)", "29999/30000 (≈99.997%)"]
 }
 
-test "in any picture, chances total one and just the cheapest options are thick" (seed: u64) {
-  nodes = look_at(model.generate(seed).source())
+test "in any picture, chances total one and just the cheapest options are thick" (
+  seed: u64,
+  length: model.Length,
+) {
+  nodes = look_at(model.generate(seed, length).source())
   for node in nodes {
     numbers = node.branches.map(branch => branch.number())
     match node.shape {

@@ -1,5 +1,5 @@
 import random
-import ./model { Model }
+import ./model { Length, Model, World }
 import ./reader
 import ./tree { Node }
 
@@ -67,52 +67,65 @@ fn ratio(top: Int, bottom: Int) -> Fraction {
   fraction.parse("{top}/{bottom}") else panic("the model's history is possible")
 }
 
-fn Fan.event_at(self, node: Node) -> Int {
-  @steps[node.step].name.to_int() else panic("the model's events are named by number")
+fn Fan.event_at(self, step: Size) -> Int {
+  @steps[step].name.to_int() else panic("the model's events are named by number")
 }
 
-// The weight of the worlds that agree with `world` on the events in `history`. The choices that
-// haven't been made yet are held at their first option.
-fn weight_of(generated: Model, worlds: [List<Int>], world: [Int], history: [Int]) -> Int {
-  worlds.sum(other => {
-    agrees = every id, event in generated.events {
-      if history.has(id) { other[id] == world[id] } else { not event.is_choice or other[id] == 0 }
-    }
-
-    if agrees { generated.weight(other) } else { 0 }
+// What some worlds weigh together. The choices that aren't in `history` haven't been made yet, and
+// are held at their first option.
+fn weight_of(generated: Model, worlds: [World], history: [Int]) -> Int {
+  unmade = generated.choices().filter(choice => not history.has(choice))
+  worlds.sum(world => if unmade.all(choice => world.states[choice] == 0) {
+    world.weight
+  } else {
+    0
   })
 }
 
-test "every possible world has a path with the right chances and cost, and no peeking" (seed: u64) {
-  generated = model.generate(seed)
-  solved = unfold(reader.read(generated.source()))
-  worlds = generated.combinations(generated.ids())
-  for world in worlds {
-    if generated.weight(world) == 0 or not generated.is_offered(world) { continue }
+// Checks every path from a node. `history` has the events on the way to it, and `worlds` those that
+// agree with how they turned out.
+fn Fan.expect_to_match(self, generated: Model, id: NodeId, history: [Int], worlds: [World]) {
+  node = @tree.nodes[id]
+  weight = weight_of(generated, worlds, history)
+  unmade = generated.choices().filter(choice => not history.has(choice))
+  expect node.cost == ratio(generated.cheapest_by_groups(worlds, unmade), weight * model.sixths)
+  if history.size == generated.events.size {
+    expect node.kind == :ending and worlds.size == 1
+    return
+  }
 
-    var id = solved.root, history = List<Int>()
-    while solved.tree.nodes[id].kind != :ending {
-      node = solved.tree.nodes[id]
-      event = solved.event_at(node)
-      at = node.branches.find_where(branch => branch.state == world[event])
-        else panic("a possible world has lost its branch")
+  event = @event_at(history.size)
+  by_state = worlds.group_by(world => world.states[event])
+  open = by_state.keys().filter(state => by_state[state].any(world => world.is_offered)).sorted()
+  has_fork = node.step == history.size
+  if has_fork {
+    expect node.branches.map(branch => Int(branch.state)) == open
+  }
 
-      if node.kind is :chance(listed) {
-        before = weight_of(generated, worlds, world, history)
-        expect listed[at] == ratio(weight_of(generated, worlds, world, history + [event]), before)
-      } else {
-        sees = generated.events[event].sees
-        expect history.all(
-          past => sees.has(past) or (generated.events[past].is_choice and past < event)
-        )
-      }
+  expect generated.events[event].is_choice == (has_fork and node.kind is :choice(_))
+  if generated.events[event].is_choice {
+    earlier_choices = generated.choices().filter(choice => choice < event)
+    expect history.sorted() == (generated.events[event].sees + earlier_choices).sorted()
+  }
 
-      history.push(event)
-      id = node.branches[at].next
+  for at, state in open {
+    if has_fork and node.kind is :chance(listed) {
+      expect listed[at] == ratio(weight_of(generated, by_state[state], history + [event]), weight)
     }
 
-    expect solved.tree.nodes[id].cost == ratio(generated.cost(world), model.sixths)
+    // Where a chance has no fork, the same node has to be right for each of its outcomes.
+    next = if has_fork { node.branches[at].next } else { id }
+    @expect_to_match(generated, next, history + [event], by_state[state])
   }
+}
+
+test "every path has the right branches, chances and costs, and no peeking" (
+  seed: u64,
+  length: Length,
+) {
+  generated = model.generate(seed, length)
+  solved = unfold(reader.read(generated.source()))
+  solved.expect_to_match(generated, solved.root, [], generated.possible_worlds())
 }
 
 // Whether a forecaster who always takes the first thickened option can end up in this world.
@@ -120,7 +133,7 @@ fn Fan.leads_to(self, world: [Int]) -> Bool {
   var id = @root
   while @tree.nodes[id].kind != :ending {
     node = @tree.nodes[id]
-    at = node.branches.find_where(branch => branch.state == world[@event_at(node)])
+    at = node.branches.find_where(branch => branch.state == world[@event_at(node.step)])
       else return false
     if node.kind is :choice(is_chosen) and is_chosen.find(true) != at { return false }
     id = node.branches[at].next
@@ -129,20 +142,36 @@ fn Fan.leads_to(self, world: [Int]) -> Bool {
   true
 }
 
-test "no plan is cheaper than the thickened one" (seed: u64) {
-  generated = model.generate(seed)
+test "no plan is cheaper than the thickened one" (seed: u64, length: Length) {
+  generated = model.generate_with_few_plans(seed, length)
   solved = unfold(reader.read(generated.source()))
   cheapest = generated.cheapest()
   expect solved.after([]).cost == ratio(cheapest, model.sixths * generated.scale())
 
-  reached = generated.combinations(generated.ids()).filter(world => solved.leads_to(world))
-  expect reached.sum(world => generated.weight(world) * generated.cost(world)) == cheapest
-  expect reached.all(world => generated.weight(world) == 0 or generated.is_offered(world))
+  worlds = generated.possible_worlds()
+  expect generated.cheapest_by_groups(worlds, generated.choices()) == cheapest
+
+  reached = worlds.filter(world => solved.leads_to(world.states))
+  expect reached.sum(world => world.weight * world.cost) == cheapest
+  expect reached.all(world => world.is_offered)
+}
+
+fn has_wide_observation(generated: Model) -> Bool {
+  generated.observed().any(id => generated.events[id].size > 2)
 }
 
 test "the random networks often have what a real exercise has" {
-  models = List.filled_by(100, seed => model.generate(u64(seed)))
+  models = List.filled_by(100, seed => model.generate(u64(seed), :exercise))
+  expect models.count(generated => generated.choices().size == 4) >= 10
+  expect models.count(generated => generated.observed().size >= 3) >= 10
+  expect models.count(has_wide_observation) >= 10
   expect models.count(generated => generated.has_overlap()) >= 20
+
+  tried_in_full = List.filled_by(100, seed => model.generate_with_few_plans(u64(seed), :exercise))
+  expect tried_in_full.all(generated => generated.choices().size >= 3)
+  expect tried_in_full.count(generated => generated.observed().size >= 2) >= 10
+  expect tried_in_full.count(has_wide_observation) >= 10
+  expect tried_in_full.count(generated => generated.has_overlap()) >= 20
 }
 
 test "however it's wired, a network is refused exactly when it couldn't be played out" (seed: u64) {

@@ -2,8 +2,11 @@ import ./fan
 import ./model
 import ./reader
 
-test "each node has one slot, no slots overlap, and each branch leads to its node" (seed: u64) {
-  solved = fan.unfold(reader.read(model.generate(seed).source()))
+test "each node has one slot, no slots overlap, and each branch leads to its node" (
+  seed: u64,
+  length: model.Length,
+) {
+  solved = fan.unfold(reader.read(model.generate(seed, length).source()))
   nodes = solved.tree.nodes
   columns = arrange(nodes, solved.root)
   var placed = List<NodeId>()

@@ -1,5 +1,5 @@
-// Small random networks, and a slow, obvious way to solve them. It shares no code with the program:
-// it counts in whole numbers, never reverses a chance, and tries every possible plan.
+// Random networks, and two slow, obvious ways to solve them. They share no code with the program:
+// they count in whole numbers and never reverse a chance, and one tries every possible plan.
 import random
 
 // Chances are counted in quarters, and costs in a few sixths, so that zeros and ties are common.
@@ -19,20 +19,37 @@ pub data Event { size: Int, is_choice: Bool, sees: List<Int>, news: List<Int>, g
 
 pub data Model { events: List<Event> = [], costs: List<Grid> = [] }
 
-pub fn generate(seed: u64) -> Model {
-  var rng = random.new(seed), model = Model {}, seen = List<Int>(), chosen = List<Int>()
-  for id in 0..3 + rng.below(4) {
-    is_choice = chosen.size < 2 and rng.below(3) == 0
-    size = if is_choice and chosen.size > 0 { 2 } else { 2 + rng.below(3) / 2 }
-    var news = List<Int>()
-    for other, event in model.events {
-      // Two observations with two outcomes each keep the plans few enough to try them all.
-      can_see = is_choice and not event.is_choice and event.size == 2 and not seen.has(other)
-      if can_see and seen.size < 2 and rng.below(2) == 0 {
-        seen.push(other)
-        news.push(other)
+// A drill has up to two choices. An exercise has three or four, with chances between them.
+pub type Length = drill | exercise
+
+// Says of each event whether it's a choice.
+fn random_story(length: Length, edit rng: random.Rng) -> List<Bool> {
+  match length {
+    :drill => {
+      var story = List<Bool>()
+      for _ in 0..3 + rng.below(4) {
+        story.push(story.count(is_choice => is_choice) < 2 and rng.below(3) == 0)
       }
+
+      story
     }
+    :exercise => {
+      // The slab, dig, the pit, shoot, the shot, open, and up to two more events anywhere.
+      var story: List<Bool> = [false, true, false, true, false, true]
+      if rng.below(2) == 0 { story.insert(rng.below(story.size + 1), false) }
+      if rng.below(4) == 0 { story.insert(rng.below(story.size + 1), true) }
+      story
+    }
+  }
+}
+
+pub fn generate(seed: u64, length: Length) -> Model {
+  var rng = random.new(seed), model = Model {}, seen = List<Int>(), chosen = List<Int>()
+  for id, is_choice in random_story(length, edit rng) {
+    size = 2 + rng.below(3) / 2
+    unseen = model.ids().filter(other => not chosen.has(other) and not seen.has(other))
+    news: List<Int> = if is_choice { some_of(unseen, edit rng) } else { [] }
+    seen += news
 
     given = some_of(if is_choice { seen + chosen } else { model.ids() }, edit rng)
     grid = model.random_grid(given, edit rng, (edit dice) => {
@@ -55,6 +72,17 @@ pub fn generate(seed: u64) -> Model {
   }
 
   model
+}
+
+const max_plans = 2500
+
+// Draws networks until one has few enough plans to try them all.
+pub fn generate_with_few_plans(seed: u64, length: Length) -> Model {
+  var rng = random.new(seed)
+  loop {
+    model = generate(u64(rng.below(1 << 48)), length)
+    if model.plan_count() <= F64(max_plans) { return model }
+  }
 }
 
 // Each row starts from a cell that's still blank, and its stars take in other blank cells too.
@@ -117,9 +145,14 @@ fn some_of(ids: [Int], edit rng: random.Rng) -> List<Int> {
   picked
 }
 
-pub fn Model.ids(self) -> List<Int> { List.filled_by(@events.size, id => id) }
+fn Model.ids(self) -> List<Int> { List.filled_by(@events.size, id => id) }
 
-pub fn Model.combinations(self, ids: [Int]) -> List<List<Int>> {
+pub fn Model.choices(self) -> List<Int> { @ids().filter(id => @events[id].is_choice) }
+
+// The chances that some choice sees.
+pub fn Model.observed(self) -> List<Int> { @events.flat_map(event => copy event.news) }
+
+fn Model.combinations(self, ids: [Int]) -> List<List<Int>> {
   tuples(ids.map(id => @events[id].size))
 }
 
@@ -145,7 +178,7 @@ fn Model.entry(self, id: Int, world: [Int]) -> Int {
 }
 
 // The world's chance, given its choices, is this over `scale`.
-pub fn Model.weight(self, world: [Int]) -> Int {
+fn Model.weight(self, world: [Int]) -> Int {
   var weight = 1
   for id, event in @events {
     if not event.is_choice { weight *= @entry(id, world) }
@@ -156,36 +189,69 @@ pub fn Model.weight(self, world: [Int]) -> Int {
 
 pub fn Model.scale(self) -> Int { quarters.pow(@events.count(event => not event.is_choice)) }
 
-pub fn Model.is_offered(self, world: [Int]) -> Bool {
+fn Model.is_offered(self, world: [Int]) -> Bool {
   every id, event in @events { not event.is_choice or @entry(id, world) == 1 }
 }
 
 // This is in sixths.
-pub fn Model.cost(self, world: [Int]) -> Int {
+fn Model.cost(self, world: [Int]) -> Int {
   @costs.sum(grid => grid.cells[@position(grid.given, world)][0])
 }
 
-// A plan gives each choice an option for each combination of what it has seen. Returns the lowest
-// expected cost of any plan, in sixths and times `scale`.
-pub fn Model.cheapest(self) -> Int {
-  possible = @combinations(@ids()).filter(world => @weight(world) > 0)
-  @cheapest_among(possible, @ids().filter(id => @events[id].is_choice))
-    else panic("every choice has an option")
+pub data World { states: List<Int>, weight: Int, cost: Int, is_offered: Bool }
+
+// The worlds that chance doesn't rule out, even if their choices aren't on offer.
+pub fn Model.possible_worlds(self) -> List<World> {
+  @combinations(@ids()).filter_map(states => {
+    weight = @weight(states)
+    if weight == 0 { return none }
+    World { states, weight, cost: @cost(states), is_offered: @is_offered(states) }
+  })
 }
 
-fn Model.cheapest_among(self, worlds: [List<Int>], choices: [Int]) -> Int? {
+// A plan gives each choice an option for each combination of what it has seen.
+fn Model.plan_count(self) -> F64 {
+  var count = 1.0
+  for event in @events {
+    if event.is_choice {
+      count *= F64(event.size).pow(F64(@combinations(event.sees).size))
+    }
+  }
+
+  count
+}
+
+// Returns the lowest expected cost of any plan, in sixths and times `scale`.
+pub fn Model.cheapest(self) -> Int {
+  @cheapest_among(@possible_worlds(), @choices()) else panic("every choice has an option")
+}
+
+fn Model.cheapest_among(self, worlds: [World], choices: [Int]) -> Int? {
   [choice, ..] = choices else {
-    if not worlds.all(world => @is_offered(world)) { return none }
-    return worlds.sum(world => @weight(world) * @cost(world))
+    if not worlds.all(world => world.is_offered) { return none }
+    return worlds.sum(world => world.weight * world.cost)
   }
 
   event = @events[choice]
   tuples(@combinations(event.sees).map(_ => event.size))
     .filter_map(rule => {
-      followed = worlds.filter(world => world[choice] == rule[@position(event.sees, world)])
+      followed =
+        worlds.filter(world => world.states[choice] == rule[@position(event.sees, world.states)])
       @cheapest_among(followed, choices[1..])
     })
     .min()
+}
+
+// Gives the same answer where there are too many plans to try. Worlds that look alike to a choice
+// have to share an option, and each such group can pick its own.
+pub fn Model.cheapest_by_groups(self, worlds: [World], choices: [Int]) -> Int {
+  offered = worlds.filter(world => world.is_offered)
+  [choice, ..] = choices else return offered.sum(world => world.weight * world.cost)
+  offered.group_by(world => @position(@events[choice].sees, world.states)).values().sum(alike => {
+    by_option = alike.group_by(world => world.states[choice]).values()
+    by_option.map(taken => @cheapest_by_groups(taken, choices[1..])).min()
+      else panic("a group isn't empty")
+  })
 }
 
 fn listed(prefix: Str, numbers: [Int]) -> Text {
