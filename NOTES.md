@@ -15,6 +15,7 @@
 ## Other rules that a user would notice
 - Every cost that's shown is a total, which includes what was spent on the way there.
 - An outcome that can't happen has no branch. A chance whose outcomes all lead to the identical remainder has no fork, but a choice with one option is still shown.
+- A fork's branches are in the order of its heading, however a row lists them.
 - The cheapest option is thickened at every choice. Off the cheapest plan, it's thick and gray.
 - A rounded number begins with ≈, and a half rounds to even. A node's tooltip has its exact cost.
 - Costs have up to two decimal places, or more if a near miss would look like a tie. Percentages have up to one, or more if they'd look like 0 or 100.

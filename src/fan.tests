@@ -63,6 +63,25 @@ test "an observation that can't happen has no branch" {
   expect solved.after(["soft", "open"]).kind == :ending
 }
 
+test "the order in which a row lists its options doesn't stop forks from being shared" {
+  solved = unfold(reader.read("""
+    chance wind: calm, gusty
+      1/2 calm, 1/2 gusty
+    choice road: closed, open
+      knows wind
+      given wind
+      calm: open, closed
+      gusty: closed, open
+    cost delay
+      given road
+      closed: 40
+      open: 0
+    """))
+
+  expect solved.tree.nodes.size == 3
+  expect solved.after([]).kind == :choice([false, true])
+}
+
 fn ratio(top: Int, bottom: Int) -> Fraction {
   fraction.parse("{top}/{bottom}") else panic("the model's history is possible")
 }

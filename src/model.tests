@@ -273,15 +273,19 @@ fn Model.grid_text(self, grid: Grid, row_text: fn([Int]) -> Text) -> Text {
   text
 }
 
-// Each event is named by its number. The chances are written with effects above their causes.
+// Each event is named by its number. The chances are written with effects above their causes,
+// and every other row of a choice lists its options backward.
 pub fn Model.source(self) -> Text {
   var text = ""
   for id, event in @events {
-    states = List.filled_by(event.size, state => state)
+    var states = List.filled_by(event.size, state => state)
     if event.is_choice {
       text += "choice {id}: {listed("s", states)}\n"
       if event.news.size > 0 { text += "  knows {listed("", event.news)}\n" }
-      text += @grid_text(event.grid, row => listed("s", states.filter(state => row[state] == 1)))
+      text += @grid_text(event.grid, row => {
+        states.reverse()
+        listed("s", states.filter(state => row[state] == 1))
+      })
     } else {
       rows = @grid_text(
         event.grid,

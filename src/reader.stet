@@ -84,8 +84,9 @@ fn read_kind(entry: Entry, own: Declared, declared: [Declared]) -> Kind {
     return :choice(Table { given: [], rows: [row] }, knows)
   }
 
+  // The options are sorted, or forks that differ only in their order wouldn't be shared.
   offered = read_table(entry, declared, line => {
-    line.names(line.text).map(name => own.state(name, line))
+    line.names(line.text).map(name => own.state(name, line)).sorted()
   })
 
   :choice(offered, knows)
