@@ -1,52 +1,20 @@
 // These tests read the SVG back, as someone looking at the picture would.
-import ./model
+import ./model { Length }
 import ./reader
+import ./viewer { SeenBranch, SeenNode }
 
 const storm: Str = embed "../examples/storm.txt"
 const tie: Str = embed "../examples/tie.txt"
 
-data SeenBranch { name: Text, detail: Text, is_thick: Bool }
-data SeenNode { shape: Text, label: Text, branches: List<SeenBranch> }
+fn look_at(source: Str) -> List<SeenNode> { viewer.look_at(draw(fan.unfold(reader.read(source)))) }
 
-fn between(text: Str, start: Str, end: Str) -> Text {
-  (text.cut_text(start).1 else panic("the picture lacks {start}")).cut_text(end).0
+// Each branch's name and detail, and whether it's thick.
+fn SeenNode.options(self) -> List<(Text, Text, Bool)> {
+  @branches.map(branch => (branch.name, branch.detail, branch.is_thick()))
 }
 
-fn attribute(element: Str, name: Str) -> F64 {
-  between(element, " {name}='", "'").to_float() else panic("{name} isn't a number")
-}
-
-// Finds the line that leaves a badge and runs below a label, and says whether it's thick.
-fn is_thick_below(svg: Str, badge: Str, label: Str) -> Bool {
-  x = attribute(badge, "x") + attribute(badge, "width")
-  y = attribute(badge, "y") + attribute(badge, "height") / 2.0
-  (to_x, to_y) = (attribute(label, "x"), attribute(label, "y") + 6.0)
-  bend = (x + to_x) / 2.0
-  course: Text = if y == to_y { "H{to_x}" } else { "C{bend} {y} {bend} {to_y} {to_x} {to_y}" }
-  attribute(between(svg, "M{x} {y}{course}H", "/>"), "stroke-width") > 3.0
-}
-
-fn look_at(source: Str) -> List<SeenNode> {
-  svg = draw(fan.unfold(reader.read(source)))
-  badges = svg.split_text("<g class='").list()
-  nodes = badges[1..].map(badge => {
-    texts = badge.split_text("<text").list()
-    label = between(texts[1], ">", "<")
-
-    // The legend's badges are blank.
-    branches = List.filled_by(
-      if label.is_empty() { 0 } else { texts.size / 2 - 1 },
-      at => SeenBranch {
-        name: between(texts[2 + 2 * at], ">", "<"),
-        detail: between(texts[3 + 2 * at], ">", "<"),
-        is_thick: is_thick_below(svg, badge, texts[2 + 2 * at]),
-      },
-    )
-
-    SeenNode { shape: badge.cut('\'').0, label, branches }
-  })
-
-  nodes.filter(node => not node.label.is_empty())
+fn SeenNode.exact_cost(self) -> Fraction {
+  fraction.parse(@tooltip.cut_last(' ').1 else "") else panic("a tooltip ends with a number")
 }
 
 fn SeenBranch.number(self) -> Fraction {
@@ -55,20 +23,15 @@ fn SeenBranch.number(self) -> Fraction {
 
 test "the storm's picture thickens the pit, and draws each ending once" {
   nodes = look_at(storm)
-  expect nodes[0].branches == [
-    SeenBranch { name: "close now", detail: "40", is_thick: false },
-    SeenBranch { name: "wait", detail: "38.8", is_thick: false },
-    SeenBranch { name: "dig a pit", detail: "31.4", is_thick: true },
-  ]
+  expect nodes[0].options()
+    == [("close now", "40", false), ("wait", "38.8", false), ("dig a pit", "31.4", true)]
   expect nodes.filter(node => node.shape == "ending").map(node => node.label).join(" ")
     == "40 42 402 2 45 405 5"
 }
 
 test "a tie is thickened twice, and says so" {
-  expect look_at(tie)[0].branches == [
-    SeenBranch { name: "close now", detail: "36 (tie)", is_thick: true },
-    SeenBranch { name: "dig a pit", detail: "36 (tie)", is_thick: true },
-  ]
+  expect look_at(tie)[0].options()
+    == [("close now", "36 (tie)", true), ("dig a pit", "36 (tie)", true)]
 }
 
 test "a rare event doesn't look impossible" {
@@ -79,7 +42,7 @@ test "a rare event doesn't look impossible" {
 
 test "in any picture, chances total one and just the cheapest options are thick" (
   seed: u64,
-  length: model.Length,
+  length: Length,
 ) {
   nodes = look_at(model.generate(seed, length).source())
   for node in nodes {
@@ -88,14 +51,59 @@ test "in any picture, chances total one and just the cheapest options are thick"
       "ending" => expect nodes.count(other => other == node) == 1
       "chance" => {
         expect fraction.sum(numbers) == fraction.whole(1)
-        expect not node.branches.any(branch => branch.is_thick)
+        expect not node.branches.any(branch => branch.is_thick() or branch.is_struck)
       }
       else => for at, branch in node.branches {
         is_cheapest = not numbers.any(other => other.is_below(numbers[at]))
         has_equal = numbers.count(other => other == numbers[at]) > 1
-        expect branch.is_thick == is_cheapest
+        expect branch.is_thick() == is_cheapest
+        expect branch.is_struck == not is_cheapest
         expect branch.detail.ends_with("(tie)") == (is_cheapest and has_equal)
       }
+    }
+  }
+}
+
+test "a line runs through the columns that it skips, to its node" {
+  nodes = look_at(storm)
+  close_now = nodes[0].branches[0]
+  expect close_now.legs.size == 3 and nodes[close_now.next].heading == "road"
+
+  closed = nodes[close_now.next].branches[0]
+  expect closed.legs.size == 3 and nodes[closed.next].tooltip == "total cost 40"
+}
+
+test "following the lines of any picture gives back the tree" (seed: u64, length: Length) {
+  solved = fan.unfold(reader.read(model.generate(seed, length).source()))
+  nodes = viewer.look_at(draw(solved))
+  places = wording.cost_places(solved)
+  expect nodes.size == solved.tree.nodes.size
+
+  // Lines run to the right, so each badge has been reached by the time that it's looked at.
+  var ids = List<NodeId?>.filled(nodes.size, none)
+  ids[0] = solved.root
+  for position, seen in nodes {
+    node = solved.tree.nodes[ids[position] else panic("no line leads to a badge")]
+    expect seen.shape == match node.kind {
+      :ending => "ending"
+      :chance(_) => "chance"
+      :choice(_) => "choice"
+    }
+
+    expect seen.heading == (solved.steps.get(node.step)?.name else "total cost")
+    expect seen.exact_cost() == node.cost and seen.label == node.cost.decimal(places)
+    expect seen.branches.size == node.branches.size
+    for at, branch in node.branches {
+      line = seen.branches[at]
+      expect line.name == "s{branch.state}"
+      if node.kind is :chance(chances) {
+        expect line.number() == chances[at]
+      } else {
+        expect line.detail.trim_suffix(" (tie)") == nodes[line.next].label
+      }
+
+      expect (ids[line.next] else branch.next) == branch.next
+      ids[line.next] = branch.next
     }
   }
 }
