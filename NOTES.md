@@ -17,6 +17,7 @@
 - An outcome that can't happen has no branch. A chance whose outcomes all lead to the identical remainder has no fork, but a choice with one option is still shown.
 - A fork's branches are in the order of its heading, however a row lists them.
 - The cheapest option is thickened at every choice. Off the cheapest plan, it's thick and gray.
+- The cheapest plan is in color from end to end: blue, or orange at a tie. Lines that skip a column toward the same node merge, and there color is drawn over gray, and orange over blue.
 - A rounded number begins with ≈, and a half rounds to even. A node's tooltip has its exact cost.
 - Costs have up to two decimal places, or more if a near miss would look like a tie. Percentages have up to one, or more if they'd look like 0 or 100.
 - A table needs a row even for a combination that can't happen, and a row that can never match first is refused.

@@ -4,14 +4,16 @@ import markup
 import unicode
 import unicode/wrapping
 
-// Later pens are drawn over earlier ones.
+// Later pens are drawn over earlier ones, so gray never hides the plan.
 pub table Pen  | color: Literal | width: F64 {
   aside        | "#a3adb8"      | 1.2
-  on_plan      | "#1660a8"      | 1.8
   chosen_aside | "#a3adb8"      | 5.0
+  on_plan      | "#1660a8"      | 1.8
   chosen       | "#1660a8"      | 5.0
   tied         | "#d97a06"      | 5.0
 }
+
+pub fn Pen.hides(self, other: Pen) -> Bool { Int(self) >= Int(other) and @width >= other.width }
 
 pub table Font | size: Int | weight: Int | color: Literal {
   title        | 22        | 700         | "#17232f"

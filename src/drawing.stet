@@ -50,7 +50,7 @@ fn Drawing.draw_tree(edit self) -> Point {
   bottom = padding + largest(columns.flat_map(column => column.slots.map(slot => slot.bottom())))
   for band in bands { @draw_band(band, bottom) }
 
-  var arriving: List<Pen> = [:on_plan]
+  var arriving: List<List<Pen>> = [[:on_plan]]
   for at, column in columns {
     band = bands[at]
     for slot in column.slots {
@@ -192,32 +192,47 @@ fn Drawing.draw_node(edit self, slot: Slot, band: Band) {
   }
 }
 
-// Draws the lines from one column to the next. `arriving` has the strongest pen that leads to each
-// slot, which a lane carries on with. Returns the same for the next column.
+// Draws the lines from one column to the next. `arriving` has the pens that lead to each slot and
+// don't hide each other, which a lane carries on with. Returns the same for the next column.
 fn Drawing.draw_lines(
   edit self,
   column: Column,
   band: Band,
-  arriving: [Pen],
+  arriving: [List<Pen>],
   next: Column,
   next_left: Int,
-) -> List<Pen> {
-  var leaving = List.filled(next.slots.size, Pen.aside)
+) -> List<List<Pen>> {
+  var leaving = List<List<Pen>>.filled(next.slots.size, [])
   for position, slot in column.slots {
     start = Point { x: band.left + if slot.is_lane { 0 } else { band.badge_width }, y: slot.y }
     for exit, target in slot.exits {
-      pen = if slot.is_lane { arriving[position] } else { @branch_pen(slot.node, exit) }
+      pens: List<Pen> = if slot.is_lane {
+        arriving[position]
+      } else {
+        [@branch_pen(slot.node, exit)]
+      }
+
       y = slot.exit_y(exit)
-      end = Point { x: next_left, y: next.slots[target].y }
-      @sheet.line(pen, [
+      course = [
         start,
         Point { x: start.x + spread, y },
         Point { x: band.right + padding, y },
-        end,
-      ])
-      if Int(pen) > Int(leaving[target]) { leaving[target] = pen }
+        Point { x: next_left, y: next.slots[target].y },
+      ]
+
+      for pen in pens {
+        @sheet.line(pen, course)
+        merge_pen(edit leaving[target], pen)
+      }
     }
   }
 
   leaving
+}
+
+fn merge_pen(edit visible: List<Pen>, pen: Pen) {
+  if visible.any(other => other.hides(pen)) { return }
+
+  visible.retain(other => not pen.hides(other))
+  visible.push(pen)
 }

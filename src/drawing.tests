@@ -1,7 +1,8 @@
 // These tests read the SVG back, as someone looking at the picture would.
+import random
 import ./model { Length }
 import ./reader
-import ./viewer { SeenBranch, SeenNode }
+import ./viewer { Color, SeenBranch, SeenNode, Stroke }
 
 const storm: Str = embed "../examples/storm.txt"
 const tie: Str = embed "../examples/tie.txt"
@@ -106,6 +107,117 @@ test "following the lines of any picture gives back the tree" (seed: u64, length
       ids[line.next] = branch.next
     }
   }
+}
+
+// How the legend says that a branch should look, going by the exact costs in the picture.
+fn due_stroke(nodes: [SeenNode], fork: SeenNode, at: Size, is_on_plan: Bool) -> Stroke {
+  if fork.shape == "chance" {
+    return Stroke { color: if is_on_plan { :blue } else { :gray }, is_thick: false }
+  }
+
+  costs = fork.branches.map(branch => nodes[branch.next].exact_cost())
+  if costs.any(other => other.is_below(costs[at])) {
+    return Stroke { color: :gray, is_thick: false }
+  }
+
+  if not is_on_plan { return Stroke { color: :gray, is_thick: true } }
+
+  color: Color = if costs.count(other => other == costs[at]) > 1 { :orange } else { :blue }
+  Stroke { color, is_thick: true }
+}
+
+// Where lines merge, a stroke may be covered by one that's at least as thick, but gray never stands
+// in for the plan's colors.
+fn shows(painted: [Stroke], due: Stroke) -> Bool {
+  any at, stroke in painted {
+    is_covered = painted[at + 1..].any(later => later.is_thick or not stroke.is_thick)
+    not is_covered
+      and (stroke.is_thick or not due.is_thick)
+      and (stroke.color != :gray or due.color == :gray)
+  }
+}
+
+fn expect_just_the_plan_in_color(nodes: [SeenNode]) {
+  var is_on_plan = List.filled(nodes.size, false), due_along = Map<Text, List<Stroke>>()
+  is_on_plan[0] = true
+  for position, node in nodes {
+    expect node.border == if is_on_plan[position] { :blue } else { :gray }
+    for at, branch in node.branches {
+      due = due_stroke(nodes, node, at, is_on_plan[position])
+      if due.color != :gray { is_on_plan[branch.next] = true }
+
+      expect branch.legs[0].strokes == [due]
+      for leg in branch.legs {
+        expect shows(leg.strokes, due)
+        due_along.get_or_insert(leg.course, []).push(due)
+      }
+    }
+  }
+
+  for node in nodes {
+    for leg in node.branches.flat_map(branch => copy branch.legs) {
+      expect leg.strokes.all(stroke => due_along[leg.course].has(stroke))
+    }
+  }
+}
+
+test "the examples' plans are in color from end to end, and nothing else is" {
+  expect_just_the_plan_in_color(look_at(each(storm, tie)))
+}
+
+test "any cheapest plan is in color from end to end, and nothing else is" (
+  seed: u64,
+  length: Length,
+) {
+  expect_just_the_plan_in_color(look_at(model.generate(seed, length).source()))
+}
+
+// Writes cost rows that begin with `start`, and often stop caring about the `left` events after it.
+fn rows_that_end_early(start: [Text], left: Size, edit rng: random.Rng) -> Text {
+  if left == 0 or (start.size > 1 and rng.below(3) == 0) {
+    return "  {(start + List<Text>.filled(left, "*")).join(", ")}: {rng.below(3)}\n"
+  }
+
+  rows_that_end_early(start + ["yes"], left - 1, edit rng)
+    + rows_that_end_early(start + ["no"], left - 1, edit rng)
+}
+
+// The model's networks seldom send lines of different kinds along one lane.
+test "the plan is in color where many lines merge on the way to few endings" (seed: u64) {
+  var rng = random.new(seed), source = ""
+  for event in ["a", "b", "c", "d", "e"] {
+    source += if rng.below(2) == 0 {
+      "choice {event}: yes, no\n"
+    } else {
+      "chance {event}: yes, no\n  1/2 yes, 1/2 no\n"
+    }
+  }
+
+  source += "cost total\n  given a, b, c, d, e\n{rows_that_end_early([], 5, edit rng)}"
+  expect_just_the_plan_in_color(look_at(source))
+}
+
+test "the plan stays in color along a lane that it shares with a thick gray line" {
+  nodes = look_at("""
+    choice first move: wait, shoot
+    choice road: closed, open
+    chance slab: weak, strong
+      1/2 weak, 1/2 strong
+    chance bus: passing, away
+      1/2 passing, 1/2 away
+    cost total
+      given first move, road, slab, bus
+      *, closed, *, *: 40
+      wait, open, weak, *: 40
+      wait, open, strong, *: 0
+      shoot, open, *, passing: 400
+      shoot, open, *, away: 0
+    """)
+
+  slab = nodes[nodes[nodes[0].branches[0].next].branches[1].next]
+  expect slab.branches[0].name == "weak"
+  expect slab.branches[0].legs[1].strokes
+    == [Stroke { color: :gray, is_thick: true }, Stroke { color: :blue, is_thick: false }]
 }
 
 test "a damaged network is drawn, or refused at one of its lines" (position: u16, new_byte: u8?) {
