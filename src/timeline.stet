@@ -18,6 +18,19 @@ spec fn never_peeks(variables: [Variable], steps: [Size]) -> Bool {
   }
 }
 
+// All that the forecaster knows at a choice comes before it.
+spec fn never_lags(variables: [Variable], steps: [Size]) -> Bool {
+  every late, choice in steps {
+    if variables[choice].is_choice() {
+      every other in 0..variables.size {
+        if is_known_at(variables, choice, other) or variables[choice].knows().has(other) {
+          any early in 0..late { steps[early] == other }
+        }
+      }
+    }
+  }
+}
+
 // All that a choice's options depend on comes before it.
 spec fn settles_options(variables: [Variable], steps: [Size]) -> Bool {
   every late, choice in steps {
@@ -29,11 +42,23 @@ spec fn settles_options(variables: [Variable], steps: [Size]) -> Bool {
   }
 }
 
+spec fn has_no_repeats(steps: [Size]) -> Bool {
+  every late in 0..steps.size {
+    every early in 0..late { steps[early] != steps[late] }
+  }
+}
+
 // Each choice comes just after what's newly observed for it. The chances that no choice observes
 // come last, with causes before their effects.
 pub fn order(variables: [Variable]) -> List<Size> {
   claim if succeeds { result.all(step => step < variables.size) }
+  claim if succeeds {
+    every id in 0..variables.size { result.has(id) }
+  }
+
+  claim if succeeds { has_no_repeats(result) }
   claim if succeeds { never_peeks(variables, result) }
+  claim if succeeds { never_lags(variables, result) }
   claim if succeeds { settles_options(variables, result) }
 
   by_cause = causes_first(variables)
@@ -42,6 +67,15 @@ pub fn order(variables: [Variable]) -> List<Size> {
     invariant every step in learned {
       step < variables.size and is_known_at(variables, choice, step)
     }
+
+    invariant every earlier in 0..choice {
+      if variables[earlier].is_choice() {
+        learned.has(earlier) and every seen in variables[earlier].knows() { learned.has(seen) }
+      }
+    }
+
+    invariant has_no_repeats(learned)
+    invariant never_lags(variables, learned)
 
     if not variable.is_choice() { continue }
 
@@ -67,6 +101,12 @@ fn learn_chances(edit learned: List<Size>, events: [Size], variables: [Variable]
       and events.has(learned[at])
   }
 
+  claim every event in events {
+    event < variables.size and (variables[event].is_choice() or learned.has(event))
+  }
+
+  claim if has_no_repeats(old learned) { has_no_repeats(learned) }
+
   for event in events {
     if not variables[event].is_choice() { learned.push_unique(event) }
   }
@@ -77,6 +117,10 @@ fn refusal(variable: Variable, reason: Str) -> Mistake {
 }
 
 fn causes_first(variables: [Variable]) -> List<Size> {
+  claim if succeeds {
+    every id in 0..variables.size { result.has(id) }
+  }
+
   causes = Graph.of(variables, (edit edges, variable) => {
     for cause in variable.given() { edges.add(cause) }
   })
@@ -91,17 +135,23 @@ fn causes_first(variables: [Variable]) -> List<Size> {
 
 // An event can't be observed until every choice that influences it has been made.
 fn check_observable(variables: [Variable], choice: Size, seen: Size) {
+  claim if succeeds {
+    seen < variables.size and (seen < choice or not variables[seen].is_choice())
+  }
+
+  problem = "can't know '{variables[seen].name}'"
+  if variables[seen].is_choice() and seen >= choice {
+    fail refusal(variables[choice], "{problem}, which hasn't been chosen yet")
+  }
+
   pending = graph.first_reachable(
     [seen],
     cause => variables[cause].is_choice() and cause >= choice,
     effect => copy variables[effect].given(),
   ) else return
 
-  reason: Text = if pending == seen {
-    "which hasn't been chosen yet"
-  } else {
-    "which isn't settled until '{variables[pending].name}' is chosen"
-  }
-
-  fail refusal(variables[choice], "can't know '{variables[seen].name}', {reason}")
+  fail refusal(
+    variables[choice],
+    "{problem}, which isn't settled until '{variables[pending].name}' is chosen",
+  )
 }
