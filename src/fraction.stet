@@ -1,25 +1,24 @@
 // Exact fractions of any size, for chances and costs.
 import big { Integer }
 import system
+import ./ratio { Ratio }
 
 // A fraction is kept in its lowest terms, so `==` compares values.
 pub type Fraction { numerator: Integer, denominator: Integer }
   claim @denominator.value() > 0
 
-pub spec fn Fraction.top(self) -> Int { @numerator.value() }
-pub spec fn Fraction.bottom(self) -> Int { @denominator.value() }
-
-// Whether this fraction equals top / bottom.
-pub spec fn Fraction.is_ratio(self, top: Int, bottom: Int) -> Bool {
-  @top() * bottom == top * @bottom()
+pub spec fn Fraction.value(self) -> Ratio {
+  Ratio { top: @numerator.value(), bottom: @denominator.value() }
 }
 
+pub spec fn values(terms: [Fraction]) -> [Ratio] { terms.map(term => term.value()) }
+
 pub spec fn Fraction.is_at_most(self, other: Fraction) -> Bool {
-  @top() * other.bottom() <= other.top() * @bottom()
+  @value().is_at_most(other.value())
 }
 
 pub fn whole(number: Int) -> Fraction {
-  claim result.top() == number and result.bottom() == 1
+  claim result.value() == ratio.whole(number)
 
   Fraction { numerator: Integer.from_int(number), denominator: Integer.from_int(1) }
 }
@@ -35,7 +34,7 @@ fn divide_exactly(number: Integer, factor: Integer) -> Integer {
 
 fn in_lowest_terms(numerator: Integer, denominator: Integer) -> Fraction {
   proved require denominator.value() > 0
-  claim result.is_ratio(numerator.value(), denominator.value())
+  claim result.value().equals(Ratio { top: numerator.value(), bottom: denominator.value() })
 
   factor = numerator.magnitude.gcd(denominator.magnitude).to_integer()
   Fraction {
@@ -45,10 +44,7 @@ fn in_lowest_terms(numerator: Integer, denominator: Integer) -> Fraction {
 }
 
 pub fn Fraction.plus(self, other: Fraction) -> Fraction {
-  claim result.is_ratio(
-    @top() * other.bottom() + other.top() * @bottom(),
-    @bottom() * other.bottom(),
-  )
+  claim result.value().equals(@value().plus(other.value()))
 
   in_lowest_terms(
     @numerator.mul(other.denominator).add(other.numerator.mul(@denominator)),
@@ -57,20 +53,20 @@ pub fn Fraction.plus(self, other: Fraction) -> Fraction {
 }
 
 pub fn Fraction.times(self, other: Fraction) -> Fraction {
-  claim result.is_ratio(@top() * other.top(), @bottom() * other.bottom())
+  claim result.value().equals(@value().times(other.value()))
 
   in_lowest_terms(@numerator.mul(other.numerator), @denominator.mul(other.denominator))
 }
 
 pub fn Fraction.divided_by(self, other: Fraction) -> Fraction {
   require other.is_positive()
-  claim result.is_ratio(@top() * other.bottom(), @bottom() * other.top())
+  claim result.value().times(other.value()).equals(@value())
 
   in_lowest_terms(@numerator.mul(other.denominator), @denominator.mul(other.numerator))
 }
 
 pub fn Fraction.is_positive(self) -> Bool {
-  claim result == (@top() > 0)
+  claim result == (@value().top > 0)
 
   not @numerator.negative and not @numerator.is_zero()
 }
@@ -81,38 +77,25 @@ pub fn Fraction.is_below(self, other: Fraction) -> Bool {
   @numerator.mul(other.denominator).compare(other.numerator.mul(@denominator)) < 0
 }
 
-// The schoolbook sum of some fractions, which cancels nothing, is sum_top / sum_bottom.
-pub spec fn sum_top(terms: [Fraction]) -> Int {
-  last = terms.last() else return 0
-  rest = terms[..terms.size - 1]
-  sum_top(rest) * last.bottom() + last.top() * sum_bottom(rest)
-}
+pub spec fn total_of(terms: [Fraction]) -> Ratio { ratio.sum(values(terms)) }
 
-pub spec fn sum_bottom(terms: [Fraction]) -> Int {
-  claim result > 0
-
-  last = terms.last() else return 1
-  sum_bottom(terms[..terms.size - 1]) * last.bottom()
-}
-
-pub spec fn totals_one(terms: [Fraction]) -> Bool { sum_top(terms) == sum_bottom(terms) }
+pub spec fn totals_one(terms: [Fraction]) -> Bool { total_of(terms).equals(ratio.whole(1)) }
 
 pub fn sum(terms: [Fraction]) -> Fraction {
-  claim result.is_ratio(sum_top(terms), sum_bottom(terms))
+  claim result.value().equals(total_of(terms))
 
   var total = whole(0)
   for at, term in terms {
-    invariant total.is_ratio(sum_top(terms[..at]), sum_bottom(terms[..at]))
+    invariant total.value().equals(total_of(terms[..at]))
 
+    spec exact = total.value().plus(term.value())
+    proof ratio.add_equals(total.value(), term.value(), total_of(terms[..at]), term.value())
+    prove values(terms[..at + 1]) == values(terms[..at]) + [term.value()]
     total = total.plus(term)
+    proof ratio.equals_carries(total.value(), exact, total_of(terms[..at + 1]))
   }
 
   total
-}
-
-proof fn cancel(factor: Int, left: Int, right: Int) {
-  require factor > 0, left * factor == right * factor
-  claim left == right
 }
 
 // Scales some weights so that they total one.
@@ -120,18 +103,19 @@ pub fn normalized(weights: [Fraction]) -> List<Fraction> {
   require sum(weights).is_positive()
   claim result.size == weights.size
   claim totals_one(result)
+  claim ratio.are_shares_of(values(result), values(weights))
+  claim every at, weight in weights { result[at].is_positive() == weight.is_positive() }
 
   total = sum(weights)
-  var shares = List<Fraction>()
-  for at, weight in weights {
-    // The shares so far add up to the weights so far, divided by the total.
-    invariant sum_top(shares) * sum_bottom(weights[..at]) * total.top()
-      == sum_top(weights[..at]) * sum_bottom(shares) * total.bottom()
-
-    shares.push(weight.divided_by(total))
+  shares = weights.map(weight => weight.divided_by(total))
+  prove every at, share in shares {
+    share.value().times(total_of(weights)).equals(weights[at].value())
+      and share.is_positive() == weights[at].is_positive()
+  } by {
+    ratio.same_share(share.value(), total.value(), total_of(weights), weights[at].value())
   }
 
-  proof cancel(sum_bottom(weights) * total.top(), sum_top(shares), sum_bottom(shares))
+  proof ratio.shares_total_one(values(shares), values(weights))
   shares
 }
 

@@ -1,0 +1,78 @@
+// Schoolbook arithmetic on ratios, which cancels nothing. Claims use it to say what a fraction is
+// worth, and it never runs.
+
+pub spec data Ratio { top: Int, bottom: Int } where bottom > 0
+
+pub spec fn whole(number: Int) -> Ratio { Ratio { top: number, bottom: 1 } }
+
+pub spec fn Ratio.equals(self, other: Ratio) -> Bool { @top * other.bottom == other.top * @bottom }
+
+pub spec fn Ratio.is_at_most(self, other: Ratio) -> Bool {
+  @top * other.bottom <= other.top * @bottom
+}
+
+pub spec fn Ratio.plus(self, other: Ratio) -> Ratio {
+  Ratio { top: @top * other.bottom + other.top * @bottom, bottom: @bottom * other.bottom }
+}
+
+pub spec fn Ratio.times(self, other: Ratio) -> Ratio {
+  Ratio { top: @top * other.top, bottom: @bottom * other.bottom }
+}
+
+pub spec fn sum(terms: [Ratio]) -> Ratio {
+  last = terms.last() else return whole(0)
+  sum(terms[..terms.size - 1]).plus(last)
+}
+
+// Each share is its weight, divided by the sum of the weights.
+pub spec fn are_shares_of(shares: [Ratio], weights: [Ratio]) -> Bool {
+  shares.size == weights.size
+    and every at, share in shares { share.times(sum(weights)).equals(weights[at]) }
+}
+
+pub proof fn equals_carries(a: Ratio, b: Ratio, c: Ratio) {
+  require a.equals(b), b.equals(c)
+  claim a.equals(c)
+}
+
+pub proof fn add_equals(a: Ratio, b: Ratio, c: Ratio, d: Ratio) {
+  require a.equals(c), b.equals(d)
+  claim a.plus(b).equals(c.plus(d))
+}
+
+proof fn add_scaled(a: Ratio, b: Ratio, factor: Ratio, c: Ratio, d: Ratio) {
+  require a.times(factor).equals(c), b.times(factor).equals(d)
+  claim a.plus(b).times(factor).equals(c.plus(d))
+}
+
+proof fn sum_scaled(terms: [Ratio], factor: Ratio, scaled: [Ratio]) {
+  require terms.size == scaled.size
+  require every at, term in terms { term.times(factor).equals(scaled[at]) }
+  claim sum(terms).times(factor).equals(sum(scaled))
+
+  if terms.size > 0 {
+    last = terms.size - 1
+    sum_scaled(terms[..last], factor, scaled[..last])
+    add_scaled(sum(terms[..last]), terms[last], factor, sum(scaled[..last]), scaled[last])
+  }
+}
+
+proof fn cancel(a: Ratio, factor: Ratio) {
+  require factor.top > 0, a.times(factor).equals(factor)
+  claim a.equals(whole(1))
+}
+
+pub proof fn shares_total_one(shares: [Ratio], weights: [Ratio]) {
+  require sum(weights).top > 0, are_shares_of(shares, weights)
+  claim sum(shares).equals(whole(1))
+
+  sum_scaled(shares, sum(weights), weights)
+  cancel(sum(shares), sum(weights))
+}
+
+// A share is the same of any total that has the same value.
+pub proof fn same_share(share: Ratio, total: Ratio, equal: Ratio, weight: Ratio) {
+  require total.top > 0, total.equals(equal), share.times(total).equals(weight)
+  claim share.times(equal).equals(weight)
+  claim (share.top > 0) == (weight.top > 0)
+}
