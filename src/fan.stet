@@ -63,6 +63,8 @@ data Subtree { root: NodeId, weight: Fraction }
 
 // Returns none if the path so far turns out to be impossible.
 fn Walk.unfold_from(edit self, step: Size) -> Subtree? {
+  claim if result is some(subtree) { subtree.weight.is_positive() }
+
   if step == @order.size {
     cost = fraction.sum(@source.costs.map(costs => copy costs.at(@states)))
     return Subtree { root: @tree.add_ending(step, cost), weight: fraction.whole(1) }
@@ -70,6 +72,8 @@ fn Walk.unfold_from(edit self, step: Size) -> Subtree? {
 
   var branches = List<Branch>(), weights = List<Fraction>()
   for state in @open_states(step) {
+    invariant weights.size == branches.size and weights.all(weight => weight.is_positive())
+
     @states[@order[step]] = state
     listed = @listed_chance(step)
     if not listed.is_positive() { continue }

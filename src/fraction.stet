@@ -83,6 +83,7 @@ pub spec fn totals_one(terms: [Fraction]) -> Bool { total_of(terms).equals(ratio
 
 pub fn sum(terms: [Fraction]) -> Fraction {
   claim result.value().equals(total_of(terms))
+  claim if terms.size > 0 and terms.all(term => term.is_positive()) { result.is_positive() }
 
   var total = whole(0)
   for at, term in terms {

@@ -20,8 +20,18 @@ pub spec fn Ratio.times(self, other: Ratio) -> Ratio {
 }
 
 pub spec fn sum(terms: [Ratio]) -> Ratio {
+  claim if terms.size > 0 and terms.all(term => term.top > 0) { result.top > 0 }
+
   last = terms.last() else return whole(0)
   sum(terms[..terms.size - 1]).plus(last)
+}
+
+// Adds up each chance times its value.
+pub spec fn mean(chances: [Ratio], values: [Ratio]) -> Ratio {
+  if chances.is_empty() or values.is_empty() { return whole(0) }
+
+  rest = mean(chances[..chances.size - 1], values[..values.size - 1])
+  rest.plus(chances[chances.size - 1].times(values[values.size - 1]))
 }
 
 // Each share is its weight, divided by the sum of the weights.
@@ -75,4 +85,17 @@ pub proof fn same_share(share: Ratio, total: Ratio, equal: Ratio, weight: Ratio)
   require total.top > 0, total.equals(equal), share.times(total).equals(weight)
   claim share.times(equal).equals(weight)
   claim (share.top > 0) == (weight.top > 0)
+}
+
+pub proof fn parts_total_mean(parts: [Ratio], chances: [Ratio], values: [Ratio]) {
+  require parts.size == chances.size, parts.size == values.size
+  require every at, part in parts { part.equals(chances[at].times(values[at])) }
+  claim sum(parts).equals(mean(chances, values))
+
+  if parts.size > 0 {
+    last = parts.size - 1
+    parts_total_mean(parts[..last], chances[..last], values[..last])
+    rest = mean(chances[..last], values[..last])
+    add_equals(sum(parts[..last]), parts[last], rest, chances[last].times(values[last]))
+  }
 }

@@ -1,6 +1,7 @@
 // A decision tree that's built backward from its endings, and works out each fork's expected cost
 // as the fork is added. Identical nodes are stored once, so several branches can lead to one node.
 import ./fraction { Fraction }
+import ./ratio { Ratio }
 
 // A node's position in its tree.
 pub type NodeId = Size
@@ -21,12 +22,24 @@ pub type Tree { pub readonly nodes: List<Node> = [], ids: Map<Node, NodeId> = Ma
   claim every id, node in @nodes { @ids.get(node) == id }
   claim every node, id in @ids { id < @nodes.size and @nodes[id] == node }
 
+spec fn costs_after(branches: [Branch], nodes: [Node]) -> [Ratio] {
+  require branches.all(branch => branch.next < nodes.size)
+
+  branches.map(branch => nodes[branch.next].cost.value())
+}
+
 spec fn is_sound(node: Node, nodes: [Node]) -> Bool {
   if node.branches.any(branch => branch.next >= nodes.size) { return false }
 
   match node.kind {
     :ending => node.branches.is_empty()
-    :chance(chances) => chances.size == node.branches.size and fraction.totals_one(chances)
+    :chance(chances) => {
+      expected = ratio.mean(fraction.values(chances), costs_after(node.branches, nodes))
+      chances.size == node.branches.size
+        and chances.all(chance => chance.value().top > 0)
+        and fraction.totals_one(chances)
+        and node.cost.value().equals(expected)
+    }
     :choice(is_chosen) => {
       if is_chosen.size != node.branches.size { return false }
 
@@ -54,6 +67,10 @@ fn Tree.share(edit self, take node: Node) -> NodeId {
 
   if @ids.get(node) is some(known) { return known }
 
+  prove every kept in @nodes + [node] { is_sound(kept, @nodes + [node]) } by {
+    stays_sound(kept, @nodes, node)
+  }
+
   id = @nodes.size
   @ids[node] = id
   @nodes.push(node)
@@ -67,13 +84,30 @@ pub fn Tree.add_ending(edit self, step: Size, cost: Fraction) -> NodeId {
 // Each branch's chance is in proportion to its weight.
 pub fn Tree.add_chance(edit self, step: Size, branches: [Branch], weights: [Fraction]) -> NodeId {
   require branches.size == weights.size, branches.all(branch => branch.next < @nodes.size)
+  proved require weights.all(weight => weight.is_positive())
+  claim (old @nodes).is_prefix_of(@nodes) and result < @nodes.size
+  claim if branches.any(branch => branch.next != result) {
+    fork = @nodes[result]
+    fork.step == step
+      and fork.branches == branches
+      and fork.kind is :chance(shares)
+      and ratio.are_shares_of(fraction.values(shares), fraction.values(weights))
+  }
 
   // An event that makes no difference here needs no fork.
   if branches.all(branch => branch.next == branches[0].next) { return branches[0].next }
 
   chances = fraction.normalized(weights)
   parts = List.filled_by(branches.size, at => chances[at].times(@nodes[branches[at].next].cost))
-  @share(Node { step, kind: :chance(chances), branches, cost: fraction.sum(parts) })
+  cost = fraction.sum(parts)
+  proof {
+    shares = fraction.values(chances)
+    costs = costs_after(branches, @nodes)
+    ratio.parts_total_mean(fraction.values(parts), shares, costs)
+    ratio.equals_carries(cost.value(), fraction.total_of(parts), ratio.mean(shares, costs))
+  }
+
+  @share(Node { step, kind: :chance(chances), branches, cost })
 }
 
 pub fn Tree.add_choice(edit self, step: Size, branches: [Branch]) -> NodeId {
@@ -114,4 +148,11 @@ pub fn Tree.reached_by_plan(self, root: NodeId) -> List<Bool> {
   }
 
   is_reached
+}
+
+proof fn stays_sound(node: Node, nodes: [Node], added: Node) {
+  require is_sound(node, nodes)
+  claim is_sound(node, nodes + [added])
+
+  prove costs_after(node.branches, nodes + [added]) == costs_after(node.branches, nodes)
 }
