@@ -99,3 +99,36 @@ pub proof fn parts_total_mean(parts: [Ratio], chances: [Ratio], values: [Ratio])
     add_equals(sum(parts[..last]), parts[last], rest, chances[last].times(values[last]))
   }
 }
+
+pub proof fn order_carries(a: Ratio, b: Ratio, c: Ratio) {
+  require a.is_at_most(b), b.is_at_most(c)
+  claim a.is_at_most(c)
+}
+
+proof fn plus_keeps_order(a: Ratio, b: Ratio, c: Ratio, d: Ratio) {
+  require a.is_at_most(c), b.is_at_most(d)
+  claim a.plus(b).is_at_most(c.plus(d))
+}
+
+proof fn times_keeps_order(factor: Ratio, low: Ratio, high: Ratio) {
+  require factor.top > 0, low.is_at_most(high)
+  claim factor.times(low).is_at_most(factor.times(high))
+}
+
+pub proof fn mean_keeps_order(chances: [Ratio], low: [Ratio], high: [Ratio]) {
+  require low.size == chances.size, high.size == chances.size
+  require every at, chance in chances { chance.top > 0 and low[at].is_at_most(high[at]) }
+  claim mean(chances, low).is_at_most(mean(chances, high))
+
+  if chances.size > 0 {
+    last = chances.size - 1
+    mean_keeps_order(chances[..last], low[..last], high[..last])
+    times_keeps_order(chances[last], low[last], high[last])
+    plus_keeps_order(
+      mean(chances[..last], low[..last]),
+      chances[last].times(low[last]),
+      mean(chances[..last], high[..last]),
+      chances[last].times(high[last]),
+    )
+  }
+}

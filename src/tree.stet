@@ -22,7 +22,7 @@ pub type Tree { pub readonly nodes: List<Node> = [], ids: Map<Node, NodeId> = Ma
   claim every id, node in @nodes { @ids.get(node) == id }
   claim every node, id in @ids { id < @nodes.size and @nodes[id] == node }
 
-spec fn costs_after(branches: [Branch], nodes: [Node]) -> [Ratio] {
+pub spec fn costs_after(branches: [Branch], nodes: [Node]) -> [Ratio] {
   require branches.all(branch => branch.next < nodes.size)
 
   branches.map(branch => nodes[branch.next].cost.value())
