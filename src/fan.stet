@@ -6,22 +6,69 @@
 // total one is then Bayes' rule.
 import graph
 import ./fraction { Fraction }
-import ./network { Network }
+import ./network { Network, Variable }
 import ./timeline
-import ./tree { Branch, NodeId, Tree }
+import ./tree { Branch, Node, NodeId, Tree }
 
 pub type Role =
   | choice
   | observed  // A chance that's learned in time for a choice.
   | hidden    // A chance that no choice sees.
 
-// `evidence` names the earlier observations whose influence from this step was reversed.
-pub data Step { name: Text, states: List<Text>, role: Role, evidence: List<Text> }
+// `variable` is a position in the network. `evidence` names the earlier observations whose
+// influence from this step was reversed.
+pub data Step { variable: Size, name: Text, states: List<Text>, role: Role, evidence: List<Text> }
 
 // The tree's endings come one step after the last of `steps`.
 pub data Fan { title: Text?, unit: Text?, steps: List<Step>, tree: Tree, root: NodeId }
 
+// A fork is the same kind as its step's variable, and an ending comes after every step.
+spec fn is_in_place(node: Node, variables: [Variable], order: [Size]) -> Bool {
+  if node.kind is :ending { return node.step == order.size }
+
+  id = order.get(node.step) else return false
+  variable = variables.get(id) else return false
+  variable.is_choice() == (node.kind is :choice(_))
+}
+
+// Whether a forecaster who's at this choice knows which way the other fork goes.
+spec fn Fan.knows(self, source: Network, choice: NodeId, other: NodeId) -> Bool {
+  chosen = @steps.get(@tree.nodes[choice].step) else return false
+  event = @steps.get(@tree.nodes[other].step) else return false
+  timeline.is_known_at(source.variables, chosen.variable, event.variable)
+}
+
+// Each choice on the route knows every fork before it, and none that comes after it.
+spec fn Fan.never_peeks(self, source: Network, route: [NodeId]) -> Bool {
+  every now, choice in route {
+    if @tree.nodes[choice].kind is :choice(_) {
+      every then, other in route { @knows(source, choice, other) == (then < now) }
+    }
+  }
+}
+
 pub fn unfold(source: Network) -> Fan {
+  claim if succeeds { result.root < result.tree.nodes.size }
+  claim if succeeds {
+    every step in result.steps {
+      source.variables.get(step.variable) is some(variable)
+        and step.name == variable.name
+        and step.states == variable.states
+    }
+  }
+
+  claim if succeeds {
+    every node in result.tree.nodes {
+      is_in_place(node, source.variables, result.steps.map(step => step.variable))
+    }
+  }
+
+  claim if succeeds {
+    every route: List<NodeId> {
+      if result.tree.has_route(route) { result.never_peeks(source, route) }
+    }
+  }
+
   order = timeline.order(source.variables)
   var walk = Walk {
     source,
@@ -33,7 +80,22 @@ pub fn unfold(source: Network) -> Fan {
 
   whole = walk.unfold_from(0) else panic("the chances of all the paths total one")
   steps = List.filled_by(order.size, step => describe_step(source, order, step))
-  Fan { title: source.title, unit: source.unit, steps, tree: take walk.tree, root: whole.root }
+  solved = Fan {
+    title: source.title,
+    unit: source.unit,
+    steps,
+    tree: take walk.tree,
+    root: whole.root,
+  }
+
+  prove solved.steps.map(step => step.variable) == order
+  prove every route: List<NodeId> {
+    if solved.tree.has_route(route) { solved.never_peeks(source, route) }
+  } by {
+    route_never_peeks(solved, source, order, route)
+  }
+
+  solved
 }
 
 // Lists for each step the chances whose tables can first be looked up there.
@@ -59,11 +121,23 @@ type Walk {
   tree: Tree,
 }
 
+spec fn Walk.is_on_timeline(self) -> Bool {
+  every node in @tree.nodes { is_in_place(node, @source.variables, @order) }
+}
+
 data Subtree { root: NodeId, weight: Fraction }
 
 // Returns none if the path so far turns out to be impossible.
 fn Walk.unfold_from(edit self, step: Size) -> Subtree? {
-  claim if result is some(subtree) { subtree.weight.is_positive() }
+  proved require @is_on_timeline()
+  claim @is_on_timeline()
+  claim @order == old @order and @source == old @source
+  claim (old @tree.nodes).is_prefix_of(@tree.nodes)
+  claim if result is some(subtree) {
+    subtree.weight.is_positive()
+      and subtree.root < @tree.nodes.size
+      and @tree.nodes[subtree.root].step >= step
+  }
 
   if step == @order.size {
     cost = fraction.sum(@source.costs.map(costs => copy costs.at(@states)))
@@ -73,6 +147,12 @@ fn Walk.unfold_from(edit self, step: Size) -> Subtree? {
   var branches = List<Branch>(), weights = List<Fraction>()
   for state in @open_states(step) {
     invariant weights.size == branches.size and weights.all(weight => weight.is_positive())
+    invariant @is_on_timeline()
+    invariant @order == old @order and @source == old @source
+    invariant (old @tree.nodes).is_prefix_of(@tree.nodes)
+    invariant every branch in branches {
+      branch.next < @tree.nodes.size and @tree.nodes[branch.next].step > step
+    }
 
     @states[@order[step]] = state
     listed = @listed_chance(step)
@@ -137,9 +217,36 @@ fn describe_step(source: Network, order: [Size], step: Size) -> Step {
   })
 
   Step {
+    variable: order[step],
     name: variable.name,
     states: variable.states,
     role,
     evidence: evidence.map(earlier => source.variables[earlier].name),
+  }
+}
+
+proof fn route_never_peeks(solved: Fan, source: Network, order: [Size], route: [NodeId]) {
+  require solved.tree.has_route(route)
+  require solved.steps.map(step => step.variable) == order,
+    order.all(id => id < source.variables.size)
+  require timeline.has_no_repeats(order)
+  require timeline.never_peeks(source.variables, order),
+    timeline.never_lags(source.variables, order)
+  require every node in solved.tree.nodes { is_in_place(node, source.variables, order) }
+  claim solved.never_peeks(source, route)
+
+  nodes = solved.tree.nodes
+  prove every late in 0..route.size {
+    every early in 0..late { nodes[route[early]].step < nodes[route[late]].step }
+  } by {
+    tree.routes_run_forward(solved.tree, route, early, late)
+  }
+
+  prove every now, choice in order {
+    if source.variables[choice].is_choice() {
+      every then, other in order {
+        timeline.is_known_at(source.variables, choice, other) == (then < now)
+      }
+    }
   }
 }

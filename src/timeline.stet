@@ -4,13 +4,13 @@ import ./network { Variable }
 import ./syntax { Mistake }
 
 // Nothing is forgotten, so a choice knows the earlier choices, and all that they knew.
-spec fn is_known_at(variables: [Variable], choice: Int, other: Size) -> Bool {
+pub spec fn is_known_at(variables: [Variable], choice: Int, other: Size) -> Bool {
   if variables[other].is_choice() { return other < choice }
   any earlier, variable in variables { earlier <= choice and variable.knows().has(other) }
 }
 
 // Nothing comes before a choice unless the forecaster knows it by then.
-spec fn never_peeks(variables: [Variable], steps: [Size]) -> Bool {
+pub spec fn never_peeks(variables: [Variable], steps: [Size]) -> Bool {
   every late, choice in steps {
     if variables[choice].is_choice() {
       every early in 0..late { is_known_at(variables, choice, steps[early]) }
@@ -19,7 +19,7 @@ spec fn never_peeks(variables: [Variable], steps: [Size]) -> Bool {
 }
 
 // All that the forecaster knows at a choice comes before it.
-spec fn never_lags(variables: [Variable], steps: [Size]) -> Bool {
+pub spec fn never_lags(variables: [Variable], steps: [Size]) -> Bool {
   every late, choice in steps {
     if variables[choice].is_choice() {
       every other in 0..variables.size {
@@ -42,7 +42,7 @@ spec fn settles_options(variables: [Variable], steps: [Size]) -> Bool {
   }
 }
 
-spec fn has_no_repeats(steps: [Size]) -> Bool {
+pub spec fn has_no_repeats(steps: [Size]) -> Bool {
   every late in 0..steps.size {
     every early in 0..late { steps[early] != steps[late] }
   }

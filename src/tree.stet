@@ -30,6 +30,7 @@ pub spec fn costs_after(branches: [Branch], nodes: [Node]) -> [Ratio] {
 
 spec fn is_sound(node: Node, nodes: [Node]) -> Bool {
   if node.branches.any(branch => branch.next >= nodes.size) { return false }
+  if node.branches.any(branch => nodes[branch.next].step <= node.step) { return false }
 
   match node.kind {
     :ending => node.branches.is_empty()
@@ -58,12 +59,24 @@ spec fn is_sound(node: Node, nodes: [Node]) -> Bool {
   }
 }
 
+// Whether each of these nodes has a branch to the next.
+pub spec fn Tree.has_route(self, route: [NodeId]) -> Bool {
+  route.all(id => id < @nodes.size) and every at in 1..route.size {
+    @nodes[route[at - 1]].branches.any(branch => branch.next == route[at])
+  }
+}
+
+// No node has changed, and none is new except perhaps the one with this id.
+spec fn adds_only(was: [Node], now: [Node], id: NodeId) -> Bool {
+  id < now.size and was.is_prefix_of(now) and every added in was.size..now.size { added == id }
+}
+
 pub fn Tree.new() -> Tree { Tree {} }
 
 fn Tree.share(edit self, take node: Node) -> NodeId {
   proved require is_sound(node, @nodes)
-  claim result < @nodes.size and @nodes[result] == old node
-  claim (old @nodes).is_prefix_of(@nodes)
+  claim adds_only(old @nodes, @nodes, result)
+  claim @nodes[result] == old node
 
   if @ids.get(node) is some(known) { return known }
 
@@ -78,6 +91,9 @@ fn Tree.share(edit self, take node: Node) -> NodeId {
 }
 
 pub fn Tree.add_ending(edit self, step: Size, cost: Fraction) -> NodeId {
+  claim adds_only(old @nodes, @nodes, result)
+  claim @nodes[result] == Node { step, kind: :ending, branches: [], cost }
+
   @share(Node { step, kind: :ending, branches: [], cost })
 }
 
@@ -85,13 +101,16 @@ pub fn Tree.add_ending(edit self, step: Size, cost: Fraction) -> NodeId {
 pub fn Tree.add_chance(edit self, step: Size, branches: [Branch], weights: [Fraction]) -> NodeId {
   require branches.size == weights.size, branches.all(branch => branch.next < @nodes.size)
   proved require weights.all(weight => weight.is_positive())
-  claim (old @nodes).is_prefix_of(@nodes) and result < @nodes.size
+  proved require branches.all(branch => @nodes[branch.next].step > step)
+  claim adds_only(old @nodes, @nodes, result)
   claim if branches.any(branch => branch.next != result) {
     fork = @nodes[result]
     fork.step == step
       and fork.branches == branches
       and fork.kind is :chance(shares)
       and ratio.are_shares_of(fraction.values(shares), fraction.values(weights))
+  } else {
+    @nodes == old @nodes
   }
 
   // An event that makes no difference here needs no fork.
@@ -112,6 +131,11 @@ pub fn Tree.add_chance(edit self, step: Size, branches: [Branch], weights: [Frac
 
 pub fn Tree.add_choice(edit self, step: Size, branches: [Branch]) -> NodeId {
   require branches.size > 0, branches.all(branch => branch.next < @nodes.size)
+  proved require branches.all(branch => @nodes[branch.next].step > step)
+  claim adds_only(old @nodes, @nodes, result)
+  claim @nodes[result].step == step
+    and @nodes[result].branches == branches
+    and @nodes[result].kind is :choice(_)
 
   costs = branches.map(branch => @nodes[branch.next].cost)
   is_chosen = mark_cheapest(costs)
@@ -155,4 +179,12 @@ proof fn stays_sound(node: Node, nodes: [Node], added: Node) {
   claim is_sound(node, nodes + [added])
 
   prove costs_after(node.branches, nodes + [added]) == costs_after(node.branches, nodes)
+}
+
+pub proof fn routes_run_forward(solved: Tree, route: [NodeId], early: Int, late: Int) {
+  require solved.has_route(route), 0 <= early < late < route.size
+  decreases late
+  claim solved.nodes[route[early]].step < solved.nodes[route[late]].step
+
+  if early < late - 1 { routes_run_forward(solved, route, early, late - 1) }
 }
