@@ -1,3 +1,5 @@
+import random
+
 // Each row's line and value are its position.
 fn table_of(given: [Size], patterns: [List<Size?>]) -> Table<Int> {
   rows =
@@ -26,4 +28,39 @@ test "a row that can never win is reported" {
 test "a wide table is checked without trying every combination" {
   wide = table_of(List.filled(60, 0), [List.filled(60, 1), List.filled(60, none)])
   expect wide.flaw(List.filled(60, 2)) is none
+}
+
+test "any table agrees with trying each combination against each row" (seed: u64) {
+  var rng = random.new(seed), patterns = List<List<Size?>>(), combinations: List<List<Size>> = [[]]
+  sizes: List<Size> = [2, 3, 2]
+  for _ in 0..rng.below(8) {
+    var pattern = List<Size?>()
+    for size in sizes {
+      pattern.push(if rng.below(5) < 3 { none } else { rng.below(size) })
+    }
+
+    patterns.push(pattern)
+  }
+
+  for size in sizes {
+    combinations = combinations.flat_map(start => List.filled_by(size, state => start + [state]))
+  }
+
+  winners = combinations.map(states => {
+    patterns.find_where(pattern => every at, state in states { (pattern[at] else state) == state })
+  })
+
+  tried = table_of([0, 1, 2], patterns)
+  for at, winner in winners {
+    if winner is some(row) { expect tried.at(combinations[at]) == row }
+  }
+
+  if winners.find_where(winner => winner is none) is some(gap) {
+    expect tried.flaw(sizes) == :gap(combinations[gap])
+  } else if tried.rows.find_where(row => not winners.any(winner => winner == row.line))
+      is some(unused) {
+    expect tried.flaw(sizes) == :unused_row(unused)
+  } else {
+    expect tried.flaw(sizes) is none
+  }
 }
