@@ -39,3 +39,34 @@ test "a decimal says when it was rounded" {
   ) == ["400", "0", "-0.05", "≈0.67", "≈-0.67", "≈10.00", "≈0.00"]
   expect ["100", "27.5"].map(text => number(text).decimal(0)) == ["100", "≈28"]
 }
+
+test "a half rounds to even" {
+  expect ["0.125", "0.135", "-0.125", "-0.135"].map(text => number(text).decimal(2))
+    == ["≈0.12", "≈0.14", "≈-0.12", "≈-0.14"]
+}
+
+type Places = Int where 0 <= it <= 5
+
+test "a decimal is off by at most half of its last place" (
+  top: i32,
+  bottom: Positive,
+  places: Places,
+) {
+  exact = number("{top}/{bottom}")
+  written = exact.decimal(places)
+  shown = number(written.trim_prefix("≈"))
+  half = number("1/2{"0".repeat(places)}")
+  expect written.starts_with("≈") == (shown != exact)
+  expect not shown.plus(half).is_below(exact) and not exact.plus(half).is_below(shown)
+}
+
+// Sharing compares fractions with `==`, and a long run of chances makes their terms large.
+test "a common factor of any size is cancelled" (top: i16, bottom: Positive, digits: [u64; 4]) {
+  factor = number("1{digits.map(part => "{part}").join("")}")
+  plain = number("{top}/{bottom}")
+  expect plain.times(factor).divided_by(factor) == plain
+  expect plain.divided_by(factor).times(factor) == plain
+
+  tiny = whole(1).divided_by(factor)
+  expect plain.plus(tiny).plus(tiny.times(whole(-1))) == plain
+}
