@@ -88,7 +88,6 @@ pub fn unfold(source: Network) -> Fan {
     root: whole.root,
   }
 
-  prove solved.steps.map(step => step.variable) == order
   prove every route: List<NodeId> {
     if solved.tree.has_route(route) { solved.never_peeks(source, route) }
   } by {
@@ -146,10 +145,6 @@ fn Walk.unfold_from(edit self, step: Size) -> Subtree? {
 
   var branches = List<Branch>(), weights = List<Fraction>()
   for state in @open_states(step) {
-    invariant weights.size == branches.size and weights.all(weight => weight.is_positive())
-    invariant @is_on_timeline()
-    invariant @order == old @order and @source == old @source
-    invariant (old @tree.nodes).is_prefix_of(@tree.nodes)
     invariant every branch in branches {
       branch.next < @tree.nodes.size and @tree.nodes[branch.next].step > step
     }

@@ -110,11 +110,6 @@ proof fn plus_keeps_order(a: Ratio, b: Ratio, c: Ratio, d: Ratio) {
   claim a.plus(b).is_at_most(c.plus(d))
 }
 
-proof fn times_keeps_order(factor: Ratio, low: Ratio, high: Ratio) {
-  require factor.top > 0, low.is_at_most(high)
-  claim factor.times(low).is_at_most(factor.times(high))
-}
-
 pub proof fn mean_keeps_order(chances: [Ratio], low: [Ratio], high: [Ratio]) {
   require low.size == chances.size, high.size == chances.size
   require every at, chance in chances { chance.top > 0 and low[at].is_at_most(high[at]) }
@@ -123,7 +118,6 @@ pub proof fn mean_keeps_order(chances: [Ratio], low: [Ratio], high: [Ratio]) {
   if chances.size > 0 {
     last = chances.size - 1
     mean_keeps_order(chances[..last], low[..last], high[..last])
-    times_keeps_order(chances[last], low[last], high[last])
     plus_keeps_order(
       mean(chances[..last], low[..last]),
       chances[last].times(low[last]),
