@@ -5,8 +5,11 @@ import ./syntax { Mistake }
 
 // Nothing is forgotten, so a choice knows the earlier choices, and all that they knew.
 pub spec fn is_known_at(variables: [Variable], choice: Int, other: Size) -> Bool {
-  if variables[other].is_choice() { return other < choice }
-  any earlier, variable in variables { earlier <= choice and variable.knows().has(other) }
+  if variables[other].kind is :choice(_, _) { return other < choice }
+
+  any earlier, variable in variables {
+    earlier <= choice and variable.kind is :choice(_, knows) and knows.has(other)
+  }
 }
 
 // Nothing comes before a choice unless the forecaster knows it by then.
@@ -34,8 +37,8 @@ pub spec fn never_lags(variables: [Variable], steps: [Size]) -> Bool {
 // All that a choice's options depend on comes before it.
 spec fn settles_options(variables: [Variable], steps: [Size]) -> Bool {
   every late, choice in steps {
-    if variables[choice].is_choice() {
-      every needed in variables[choice].given() {
+    if variables[choice].kind is :choice(offered, _) {
+      every needed in offered.given {
         any early in 0..late { steps[early] == needed }
       }
     }
