@@ -35,6 +35,11 @@ test "a tie is thickened twice, and says so" {
     == [("close now", "36 (tie)", true), ("dig a pit", "36 (tie)", true)]
 }
 
+test "a heading says when its chances were reversed" {
+  svg = draw(fan.unfold(reader.read(tie)))
+  expect svg.contains(">reversed, given test pit<") and svg.count("reversed") == 1
+}
+
 test "a rare event doesn't look impossible" {
   nodes = look_at("chance a: b, c\n  1/30000 b, 29999/30000 c\ncost fee\n  given a\n  b: 1\n  c: 0")
   expect nodes[0].branches.map(branch => branch.detail)

@@ -34,6 +34,25 @@ test "the pit's evidence is reversed into the chance of a weak slab" {
     == ["", "", "", "", "test pit, nearby slopes", ""]
 }
 
+test "a report of what has already been seen isn't named as evidence" {
+  solved = unfold(reader.read("""
+    chance slab: weak, strong
+      1/4 weak, 3/4 strong
+    chance pit: fails, holds
+      given slab
+      weak: 4/5 fails, 1/5 holds
+      strong: holds
+    chance rumor: grim, cheerful
+      given pit
+      fails: grim
+      holds: 1/2 grim, 1/2 cheerful
+    choice road: closed, open
+      knows pit, rumor
+    """))
+
+  expect solved.steps[3].name == "slab" and solved.steps[3].evidence == ["pit"]
+}
+
 test "digging beats waiting, which beats closing" {
   solved = unfold(reader.read(storm))
   expect "{solved.after(["close now"]).cost}" == "40"

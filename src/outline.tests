@@ -1,3 +1,4 @@
+import ./model { Length }
 import ./reader
 
 const tie: Str = embed "../examples/tie.txt"
@@ -38,4 +39,47 @@ test "a near miss gets enough places to show that it isn't a tie" {
     └─ b → 0.3334
 
     """
+}
+
+// `numbered` has the forks that have been given a number so far, in order.
+data Reading { lines: List<Text>, next_line: Size, places: Size, numbered: List<NodeId> = [] }
+
+// Reads a node's own text, and then the lines below it.
+fn Reading.expect_node(edit self, solved: Fan, id: NodeId, written: Str, depth: Int) {
+  node = solved.tree.nodes[id]
+  cost = node.cost.decimal(@places)
+  heading: Text = if node.kind == :ending { cost } else { "{solved.steps[node.step].name}: {cost}" }
+  if @numbered.find(id) is some(earlier) {
+    expect written == "{heading}, same as [{earlier + 1}]"
+    return
+  }
+
+  if written != heading {
+    @numbered.push(id)
+    expect written == "{heading} [{@numbered.size}]"
+  }
+
+  for at, branch in node.branches {
+    line = copy @lines[@next_line]
+    @next_line += 1
+    (label, some(rest)) = line.cut_text(" → ") else panic("a branch has an arrow")
+    due: Text = match node.kind {
+      :chance(chances) => "─ {chances[at]} s{branch.state}"
+      :choice(is_chosen) if is_chosen[at] => {
+        "━ s{branch.state} ({if is_chosen.count(chosen => chosen) > 1 { "tie" } else { "best" }})"
+      }
+      else => "─ s{branch.state}"
+    }
+
+    expect label.strip_suffix(due)?.char_count() == 3 * depth + 1
+    @expect_node(solved, branch.next, rest, depth + 1)
+  }
+}
+
+test "any outline reads back as its tree" (seed: u64, length: Length) {
+  solved = fan.unfold(reader.read(model.generate(seed, length).source()))
+  lines: List<Text> = (write(solved).cut_text("\n\n").1 else "").lines().map(line => copy line)
+  var reading = Reading { lines, next_line: 1, places: wording.cost_places(solved) }
+  reading.expect_node(solved, solved.root, lines[0], 0)
+  expect reading.next_line == lines.size
 }
