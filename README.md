@@ -54,22 +54,37 @@ if most of the tree is shared. Half a million with little to share take 2 GB of 
 
 ## What's proved and what's tested
 
+The proofs start from the network as it was read, and end at the solved tree. They hold for every
+network that's accepted.
+
 Proved:
-- In the order of events, nothing comes before a choice except earlier choices and what it or they
-  are listed as knowing. All that limits its options comes before it.
+- The order of events has every choice and chance exactly once. What comes before a choice is exactly
+  the earlier choices, and what it or they are listed as knowing. That includes all that limits its
+  options.
+- On every route through the tree, a choice knows each fork before it, and none after it. A choice's
+  fork is always a choice, and a chance's is always a chance.
 - Adding, multiplying, dividing and comparing fractions is exact.
-- At every chance fork in the tree, the chances total exactly one.
-- At every choice in the tree, the chosen options are exactly those with the lowest computed cost,
-  so ties are all chosen, and the choice costs what they do.
-- The tree never holds the same ending or fork twice.
+- At every chance fork, the chances are all above zero, total exactly one, and are in proportion to
+  the weights that were worked out for its branches. The fork costs the sum of each branch's chance
+  times its cost.
+- At every choice, the chosen options are exactly those with the lowest expected cost, so ties are
+  all chosen, and the choice costs what they do.
+- Going by the tree's chances and endings, a plan that keeps to chosen options costs just what the
+  tree says, and no plan through the tree costs less.
+- The tree never holds the same ending or fork twice, as long as equal fractions are written alike.
 
 Checked on every run: cancelling a fraction leaves no remainder, every choice has a cheapest option,
-and no choice changes the chance of what was observed before it.
+and the options at a choice all leave the same chance of what was observed before it.
 
 Only tested:
-- That the tree follows the order of events, and that its conditional chances and expected costs are
-  the right ones. Random networks are compared with a model that tries every possible plan.
-- Reading a network, and refusing a faulty one, such as a choice that knows its own consequences.
-- That fractions end up in their lowest terms, which sharing relies on.
-- The outline and the picture. Tests read the SVG back, to see that its chances total one and that
-  just the cheapest options are thick.
+- That the tree has the right branches, weights and endings for its network, and so that its chances
+  are the right conditional ones. Every node is compared with a model, on random networks with up to
+  eight events, four choices, observations with two or three outcomes, fractional costs and
+  overlapping `*` rows. Networks with up to 2,500 plans are also compared with every plan.
+- Reading a network, accepting a sound one, and refusing a faulty one, such as a table with a gap or
+  a choice that knows its own consequences.
+- That fractions end up in their lowest terms, so that equal ones are written alike, and how they're
+  rounded for show.
+- The outline and the picture. Tests read both back and compare them with the tree. They follow each
+  line of the SVG to the node that it reaches, and see that its chances total one, that just the
+  cheapest options are thick, and that just the cheapest plan is in color.
