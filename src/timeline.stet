@@ -83,6 +83,12 @@ pub fn order(variables: [Variable]) -> List<Size> {
     if not variable.is_choice() { continue }
 
     for seen in variable.knows() { check_observable(variables, choice, seen) }
+
+    // Any choice that this one knows is an earlier one, so only the chances are left to add.
+    prove every seen in variable.knows() {
+      seen < variables.size and (learned.has(seen) or not variables[seen].is_choice())
+    }
+
     learn_chances(edit learned, variable.knows(), variables)
     if variable.given().first_where(needed => not learned.has(needed)) is some(unseen) {
       fail refusal(variable, "depends on '{variables[unseen].name}', which isn't known by then")
