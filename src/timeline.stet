@@ -77,8 +77,8 @@ pub fn order(variables: [Variable]) -> List<Size> {
       }
     }
 
-    invariant has_no_repeats(learned)
-    invariant never_lags(variables, learned)
+    // The order only grows at its end, so what's true of a choice's past stays true.
+    invariant has_no_repeats(learned) and never_lags(variables, learned)
 
     if not variable.is_choice() { continue }
 
