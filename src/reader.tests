@@ -56,3 +56,8 @@ test "a mistake in a table is refused" {
   expect refusal(costs + each("1", "weak, weak: 1"))
     == "5: expected a value or * for each of 'slab', and then a colon"
 }
+
+test "an option whose rows would be taken for comments is refused" {
+  expect refusal("choice path: #1, #2\ncost harm\n  given path\n  #1: 400\n  *: 10")
+    == "1: '#1' can't be an option or outcome, since its # would begin a comment in a row"
+}
