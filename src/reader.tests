@@ -61,3 +61,39 @@ test "an option whose rows would be taken for comments is refused" {
   expect refusal("choice path: #1, #2\ncost harm\n  given path\n  #1: 400\n  *: 10")
     == "1: '#1' can't be an option or outcome, since its # would begin a comment in a row"
 }
+
+// Has the two names at the start, in the middle and at the end of each kind of row.
+fn network_naming(first: Str, second: Str) -> Text {
+  """
+    choice path: {first}, {second}, other
+    chance slide: {first}, {second}, other
+      given path
+      {first}: {second}
+      {second}: 1/4 {second}, 3/4 {first}
+      *: other
+    choice detour: {first}, {second}, other
+      given path
+      {second}: {first}
+      *: {second}, other
+    cost harm
+      given slide, detour
+      {first}, {second}: 400
+      *, *: 10
+    """
+}
+
+fn Network.tables(self) -> (List<Kind>, List<Table<Fraction>>) {
+  (@variables.map(variable => variable.kind), @costs)
+}
+
+test "whatever an option or outcome is called, it means the same in every row or is refused" {
+  start = each("", "#", "# ", "path ", "given ", "knows ", "cost ", "1/2 ", "*", "-")
+  name = "{start}{each("a", "#", "3", "#3", "a #", "a#")}"
+  named = read(network_naming(name, "a")) catch mistake {
+    expect mistake.line == 1
+    expect name == "a" or name.starts_with("#") or name.ends_with(" #")
+    return
+  }
+
+  expect named.tables() == read(network_naming("x", "y")).tables()
+}
