@@ -21,6 +21,6 @@
 - A rounded number begins with ≈, and a half rounds to even. A node's tooltip has its exact cost.
 - Costs have up to two decimal places, or more if a near miss would look like a tie. Percentages have up to one, or more if they'd look like 0 or 100.
 - A table needs a row even for a combination that can't happen, and a row that can never match first is refused.
-- A # begins a comment at the start of a line, or where it stands alone, so "path #3" is a name.
+- A # begins a comment at the start of a line, or where it stands alone, so "path #3" is a name. An option or outcome such as "#3" or "path #" is refused, since a row with it would turn into a comment.
 - Names are case-sensitive, and a run of spaces counts as one.
 - `--out` refuses to overwrite the network file, and a run that fails leaves the old picture alone.

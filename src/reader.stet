@@ -53,7 +53,7 @@ fn declare_variables(entries: [Entry]) -> List<Declared> {
       fail heading.mistake("there's already a choice or chance called '{name}'")
     }
 
-    declared.push(Declared { name, states: heading.names(states) })
+    declared.push(Declared { name, states: heading.states(states) })
   }
 
   declared

@@ -88,3 +88,15 @@ pub fn Line.names(self, written: Str) -> List<Text> {
 
   names
 }
+
+// Reads a heading's options or outcomes. A row may begin or end with any of them.
+pub fn Line.states(self, written: Str) -> List<Text> {
+  states = @names(written)
+  if states.first_where(state => without_comment(state) != state) is some(state) {
+    fail @mistake(
+      "'{state}' can't be an option or outcome, since its # would begin a comment in a row"
+    )
+  }
+
+  states
+}
