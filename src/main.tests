@@ -46,3 +46,10 @@ test "each failure has its exit code, and changes no file" with scenarios {
 test "whatever fails, the saved file is the old one or the new one" with scenarios {
   with_tool(() => check_all_or_nothing("road -o saved"))
 }
+
+test "a network that comes by standard input isn't overwritten either" with scenarios {
+  with_tool(() => {
+    expect run_command("- -o road", input: road) == refused(2, "--out would overwrite the network")
+    expect read_file("road") == road
+  })
+}
