@@ -23,4 +23,4 @@
 - A table needs a row even for a combination that can't happen, and a row that can never match first is refused.
 - A # begins a comment at the start of a line, or where it stands alone, so "path #3" is a name. An option or outcome such as "#3" or "path #" is refused, since a row with it would turn into a comment.
 - Names are case-sensitive, and a run of spaces counts as one.
-- `--out` refuses to overwrite the network file, and a run that fails leaves the old picture alone.
+- `--out` refuses to overwrite a file that holds exactly the network that was read, even by a pipe. A run that fails leaves the old picture alone.

@@ -21,8 +21,11 @@ fn report_error(exit_code: u8, message: Str) -> u8 {
   io.report(exit_code, "fans: {system.unquoted_line(message)}")
 }
 
-fn Options.would_overwrite_network(self) -> Bool {
-  @network.path() is some(input) and @out is some(output) and io.is_same_file(input, output.path())
+// This goes by the contents, since a pipe doesn't say which file the network came from.
+fn Options.would_overwrite(self, network: [u8]) -> Bool {
+  output = @out?.path() else return false
+  found = io.stat(output) else return false
+  found.kind == :file and 0 < found.size == network.size and io.read(output) == network
 }
 
 fn main() -> u8 {
@@ -32,7 +35,7 @@ fn main() -> u8 {
   }
 
   source = input.utf8() else return report_error(2, "the network isn't UTF-8 text")
-  would_overwrite = options.would_overwrite_network() catch e { return report_error(3, "{e}") }
+  would_overwrite = options.would_overwrite(input) catch e { return report_error(3, "{e}") }
   if would_overwrite { return report_error(2, "--out would overwrite the network") }
 
   solved = fan.unfold(reader.read(source)) catch mistake {
