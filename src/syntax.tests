@@ -36,3 +36,8 @@ test "names are trimmed, and can't be mistaken for punctuation or each other" {
   expect line.names("6:00") fails Mistake { line: 7, message: "'6:00' can't be a name" }
   expect line.names("a, b, a") fails Mistake { line: 7, message: "'a' is listed twice" }
 }
+
+test "a comment can't swallow the row after a lone carriage return" {
+  expect refusal("cost harm\n  given road\n  # the worst case\r  open: 400\n  *: 10")
+    == "3: this line ends with an unusual line break. Save the file with LF or CR LF"
+}
