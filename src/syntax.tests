@@ -41,3 +41,26 @@ test "a comment can't swallow the row after a lone carriage return" {
   expect refusal("cost harm\n  given road\n  # the worst case\r  open: 400\n  *: 10")
     == "3: this line ends with an unusual line break. Save the file with LF or CR LF"
 }
+
+const storm: Str = embed "../examples/storm.txt"
+
+test "whatever ends a line, the file reads the same or is refused at that line" {
+  usual = ["\n", "\r\n", "\r\r\n"]
+  ending = each("\n", "\r\n", "\r\r\n", "\r", "\u{b}", "\u{c}", "\u{85}", "\u{2028}", "\u{2029}")
+  lines = storm.lines()
+  for at in 1..lines.size {
+    if lines[at].is_empty() { continue }
+
+    read = entries(lines[..at].join("\n") + ending + lines[at..].join("\n")) catch mistake {
+      expect mistake.line == at and not usual.has(ending)
+      continue
+    }
+
+    expect read.map(entry => entry.wording()) == entries(storm).map(entry => entry.wording())
+  }
+}
+
+// All of an entry but its line numbers.
+fn Entry.wording(self) -> (Keyword, Text, Text?, Text?, List<Text>) {
+  (@keyword, @heading.text, @given?.text, @knows?.text, @rows.map(row => row.text))
+}
