@@ -22,6 +22,10 @@ pub fn entries(source: Str) -> List<Entry> {
   var found = List<Entry>()
   for index, raw in source.trim_prefix("\u{feff}").lines() {
     line = Line { number: index + 1, text: without_comment(raw.words().list().join(" ")) }
+    if raw.trim_end().chars.any(is_unusual_line_break) {
+      fail line.mistake("this line ends with an unusual line break. Save the file with LF or CR LF")
+    }
+
     if line.text.is_empty() { continue }
     if line.text.chars.any(char => char.is_unsafe_to_print()) {
       fail line.mistake("this line has a control character")
@@ -39,6 +43,11 @@ pub fn entries(source: Str) -> List<Entry> {
   }
 
   found
+}
+
+// An editor may begin a new line at one of these, while a comment or a name would run on past it.
+fn is_unusual_line_break(char: Char) -> Bool {
+  char is '\r' | '\u{b}' | '\u{c}' | '\u{85}' | '\u{2028}' | '\u{2029}'
 }
 
 // A # inside a line only begins a comment if it stands alone, so that "path #3" can be a name.
