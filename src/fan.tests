@@ -249,3 +249,41 @@ test "however it's wired, a network is refused exactly when it couldn't be playe
     expect unfold(wired).steps.map(step => step.name).sorted() == events
   }
 }
+
+// One pit is dug, at any of the sites.
+fn choice_of_sites(count: Size) -> Text {
+  sites = List.filled_by(count, site => "site {site}")
+  var source = """
+    choice dig at: {sites.join(", ")}
+    chance slab: weak, strong
+      1/4 weak, 3/4 strong
+    choice road: closed, open
+      knows {sites.join(", ")}
+    cost harm
+      given road, slab
+      closed, *: 40
+      open, weak: 200
+      open, strong: 0
+
+    """
+
+  for site in sites {
+    source += """
+      chance {site}: fails, holds, not dug
+        given dig at, slab
+        {site}, weak: 4/5 fails, 1/5 holds
+        {site}, strong: 1/10 fails, 9/10 holds
+        *, *: not dug
+
+      """
+  }
+
+  source
+}
+
+// It has 160 possible paths, among 280 billion combinations.
+test "pits that weren't dug take no time" {
+  solved = unfold(reader.read(choice_of_sites(20)))
+  expect "{solved.after([]).cost}" == "21"
+  expect chances(solved.after(["site 19"])) == "[11/40, 29/40]"
+}
