@@ -78,7 +78,7 @@ pub fn unfold(source: Network) -> Fan {
     tree: Tree(),
   }
 
-  whole = walk.unfold_from(0) else panic("the chances of all the paths total one")
+  whole = walk.unfold_from(0)
   steps = List.filled_by(order.size, step => describe_step(source, order, step))
   solved = Fan {
     title: source.title,
@@ -126,17 +126,14 @@ spec fn Walk.is_on_timeline(self) -> Bool {
 
 data Subtree { root: NodeId, weight: Fraction }
 
-// Returns none if the path so far turns out to be impossible.
-fn Walk.unfold_from(edit self, step: Size) -> Subtree? {
+// The path so far has to be one that can happen, so no time goes on a dead end.
+fn Walk.unfold_from(edit self, step: Size) -> Subtree {
   proved require @is_on_timeline()
   claim @is_on_timeline()
   claim @order == old @order and @source == old @source
   claim (old @tree.nodes).is_prefix_of(@tree.nodes)
-  claim if result is some(subtree) {
-    subtree.weight.is_positive()
-      and subtree.root < @tree.nodes.size
-      and @tree.nodes[subtree.root].step >= step
-  }
+  claim result.weight.is_positive()
+  claim result.root < @tree.nodes.size and @tree.nodes[result.root].step >= step
 
   if step == @order.size {
     cost = fraction.sum(@source.costs.map(costs => copy costs.at(@states)))
@@ -153,12 +150,12 @@ fn Walk.unfold_from(edit self, step: Size) -> Subtree? {
     listed = @listed_chance(step)
     if not listed.is_positive() { continue }
 
-    rest = @unfold_from(step + 1) else continue
+    rest = @unfold_from(step + 1)
     branches.push(Branch { state, next: rest.root })
     weights.push(listed.times(rest.weight))
   }
 
-  if branches.is_empty() { return none }
+  if branches.is_empty() { panic("the walk only enters a path that can happen") }
 
   if @source.variables[@order[step]].is_choice() {
     if weights.any(weight => weight != weights[0]) {
