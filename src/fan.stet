@@ -3,7 +3,8 @@
 // The paths are walked in the timeline's order, where evidence may come before its cause. So a
 // listed chance is counted at the step where the last variable in its table gets a state. A branch
 // weighs the product of those, summed over the paths below it, and scaling a fork's weights to
-// total one is then Bayes' rule.
+// total one is then Bayes' rule. Before it takes a branch, the walk looks ahead at the causes of
+// what it has passed, to see that the branch can happen.
 import graph
 import ./fraction { Fraction }
 import ./network { Network, Variable }
@@ -70,10 +71,12 @@ pub fn unfold(source: Network) -> Fan {
   }
 
   order = timeline.order(source.variables)
+  by_cause = timeline.causes_first(source.variables)
   var walk = Walk {
     source,
     order,
     counted_at: chances_by_step(source, order),
+    ahead: List.filled_by(order.size, step => causes_ahead(source, order[..step + 1], by_cause)),
     states: List.filled(order.size, 0),
     tree: Tree(),
   }
@@ -97,18 +100,53 @@ pub fn unfold(source: Network) -> Fan {
   solved
 }
 
-// Lists for each step the chances whose tables can first be looked up there.
+// Lists for each step the chances whose tables can first be looked up there. `order` may leave out
+// variables that don't influence the rest.
 fn chances_by_step(source: Network, order: [Size]) -> List<List<Size>> {
   var counted_at = List<List<Size>>.filled(order.size, [])
-  for id, variable in source.variables {
+  for id in order {
+    variable = source.variables[id]
     if variable.is_choice() { continue }
 
     step = order.find_last_where(other => other == id or variable.given().has(other))
-      else panic("the timeline has every variable")
+      else panic("the order has this variable")
     counted_at[step].push(id)
   }
 
   counted_at
+}
+
+// `counted` has the chances whose tables can first be looked up once this variable has a state.
+data Cause { variable: Size, counted: List<Size> }
+
+// The chances that haven't been passed yet but influence one that has, in the order of `by_cause`.
+fn causes_ahead(source: Network, passed: [Size], by_cause: [Size]) -> List<Cause> {
+  influences = graph.reachable(passed, effect => copy source.variables[effect].given())
+  ahead = by_cause.filter(id => influences.has(id) and not passed.has(id))
+  counted_at = chances_by_step(source, passed + ahead)
+  List.filled_by(ahead.size, at => Cause {
+    variable: ahead[at],
+    counted: counted_at[passed.size + at],
+  })
+}
+
+// Whether these causes can turn out in some way that allows the states before them. It overwrites
+// their own states as it searches.
+fn can_explain(source: Network, causes: [Cause], edit states: [Size]) -> Bool {
+  [cause, ..] = causes else return true
+  for state in 0..source.variables[cause.variable].states.size {
+    states[cause.variable] = state
+    is_allowed = cause.counted.all(id => chance_of(source, id, states).is_positive())
+    if is_allowed and can_explain(source, causes[1..], edit states) { return true }
+  }
+
+  false
+}
+
+// What a chance's table lists for its own state, given the states of its causes.
+fn chance_of(source: Network, id: Size, states: [Size]) -> read Fraction {
+  :chance(chances) = source.variables[id].kind else panic("only chances are counted")
+  chances.at(states)[states[id]]
 }
 
 // `states` is indexed by variable, and is current for the steps that the walk has passed.
@@ -116,6 +154,7 @@ type Walk {
   source: read Network,
   order: [Size],
   counted_at: List<List<Size>>,
+  ahead: List<List<Cause>>,
   states: List<Size>,
   tree: Tree,
 }
@@ -148,7 +187,8 @@ fn Walk.unfold_from(edit self, step: Size) -> Subtree {
 
     @states[@order[step]] = state
     listed = @listed_chance(step)
-    if not listed.is_positive() { continue }
+    can_happen = listed.is_positive() and can_explain(@source, @ahead[step], edit @states)
+    if not can_happen { continue }
 
     rest = @unfold_from(step + 1)
     branches.push(Branch { state, next: rest.root })
@@ -180,11 +220,7 @@ fn Walk.open_states(self, step: Size) -> List<Size> {
 
 fn Walk.listed_chance(self, step: Size) -> Fraction {
   var product = fraction.whole(1)
-  for id in @counted_at[step] {
-    :chance(chances) = @source.variables[id].kind else panic("only chances are counted")
-    product = product.times(chances.at(@states)[@states[id]])
-  }
-
+  for id in @counted_at[step] { product = product.times(chance_of(@source, id, @states)) }
   product
 }
 

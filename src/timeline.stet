@@ -125,7 +125,7 @@ fn refusal(variable: Variable, reason: Str) -> Mistake {
   Mistake { line: variable.line, message: "'{variable.name}' {reason}" }
 }
 
-fn causes_first(variables: [Variable]) -> List<Size> {
+pub fn causes_first(variables: [Variable]) -> List<Size> {
   claim if succeeds {
     every id in 0..variables.size { result.has(id) }
   }
