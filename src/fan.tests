@@ -287,3 +287,26 @@ test "pits that weren't dug take no time" {
   expect "{solved.after([]).cost}" == "21"
   expect chances(solved.after(["site 19"])) == "[11/40, 29/40]"
 }
+
+test "an observation keeps its branch if just one mix of hidden causes can explain it" {
+  (wind, slab) = (each(0..3), each(0..3))
+  solved = unfold(reader.read("""
+    chance wind: 0, 1, 2
+      1/3 0, 1/3 1, 1/3 2
+    chance slab: 0, 1, 2
+      given wind
+      *: 1/3 0, 1/3 1, 1/3 2
+    chance pit: fails, holds
+      given wind, slab
+      {wind}, {slab}: 1/2 fails, 1/2 holds
+      *, *: holds
+    choice road: closed, open
+      knows pit
+    cost worry
+      given pit
+      fails: 1
+      holds: 0
+    """))
+
+  expect chances(solved.after([])) == "[1/18, 17/18]"
+}
