@@ -23,6 +23,16 @@ pub data Step { variable: Size, name: Text, states: List<Text>, role: Role, evid
 // The tree's endings come one step after the last of `steps`.
 pub data Fan { title: Text?, unit: Text?, steps: List<Step>, tree: Tree, root: NodeId }
 
+// Every variable comes once, and what comes before a choice is exactly what it knows.
+spec fn is_whole_timeline(order: [Size], variables: [Variable]) -> Bool {
+  order.all(id => id < variables.size)
+    and (every id in 0..variables.size { order.has(id) })
+    and timeline.has_no_repeats(order)
+    and timeline.never_peeks(variables, order)
+    and timeline.never_lags(variables, order)
+    and timeline.settles_options(variables, order)
+}
+
 // A fork is the same kind as its step's variable, and an ending comes after every step.
 spec fn is_in_place(node: Node, variables: [Variable], order: [Size]) -> Bool {
   if node.kind is :ending { return node.step == order.size }
@@ -50,6 +60,10 @@ spec fn Fan.never_peeks(self, source: Network, route: [NodeId]) -> Bool {
 
 pub fn unfold(source: Network) -> Fan {
   claim if succeeds { result.root < result.tree.nodes.size }
+  claim if succeeds {
+    is_whole_timeline(result.steps.map(step => step.variable), source.variables)
+  }
+
   claim if succeeds {
     every step in result.steps {
       source.variables.get(step.variable) is some(variable)

@@ -35,7 +35,7 @@ pub spec fn never_lags(variables: [Variable], steps: [Size]) -> Bool {
 }
 
 // All that a choice's options depend on comes before it.
-spec fn settles_options(variables: [Variable], steps: [Size]) -> Bool {
+pub spec fn settles_options(variables: [Variable], steps: [Size]) -> Bool {
   every late, choice in steps {
     if variables[choice].kind is :choice(offered, _) {
       every needed in offered.given {
