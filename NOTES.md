@@ -3,6 +3,9 @@
 ## Open questions about the spec
 - **Does the forecaster ever forget?** Taken as no. Choices are made in the order that they're listed, and each one knows the earlier choices and all that they knew.
 - **What is an "identical ending"?** Taken as any identical remainder of the tree, from a final cost up to a whole run of forks with the same branches, chances and costs. Two forks that only happen to have the same expected cost stay apart.
+- **May two costs have the same name?** Taken as yes, and both are added. So a cost that's pasted twice counts double without warning. The alternative is to refuse it, as for two choices or chances.
+- **Should different costs always look different?** Taken as no, except for a near miss at a choice. So endings of 0.001 and 0.004 both show as ≈0.00, and only the picture's tooltips tell them apart. The alternative is to add places until they differ.
+- **How small is a "small network"?** Taken as having no limit. Each chance with two possible outcomes doubles the time, even one that affects nothing, so about 30 of them run for many minutes without warning. The alternative is to refuse a network past some number of paths.
 
 ## Rules that must always hold
 1. No choice depends on something that hasn't been observed yet.

@@ -48,9 +48,10 @@ A network named `-` is read from standard input. The exit code is 1 for a mistak
 - A choice offers all of its options, unless it has rows. It can only be `given` what it knows.
 - There can be any number of costs, which are added up. A negative cost is a gain.
 - `title` and `unit` are optional. Names can have spaces, but no commas or colons.
+- A `#` begins a comment, so an option or outcome can't begin with one. Write `path #3`, not `#3`.
 
 It's meant for small networks, as it walks every possible path. Four million take about 15 seconds
-if most of the tree is shared. Half a million with little to share take 2 GB of memory.
+if most of the tree is shared. Half a million with little to share take 2 to 4 GB of memory.
 
 ## What's proved and what's tested
 
@@ -74,15 +75,18 @@ Proved:
 - The tree never holds the same ending or fork twice, as long as equal fractions are written alike.
 
 Checked on every run: cancelling a fraction leaves no remainder, every choice has a cheapest option,
-and the options at a choice all leave the same chance of what was observed before it.
+the options at a choice all leave the same chance of what was observed before it, and no path that
+can't happen is walked.
 
 Only tested:
-- That the tree has the right branches, weights and endings for its network, and so that its chances
-  are the right conditional ones. Every node is compared with a model, on random networks with up to
-  eight events, four choices, observations with two or three outcomes, fractional costs and
-  overlapping `*` rows. Networks with up to 2,500 plans are also compared with every plan.
+- That the tree has the right root, forks, branches, weights and endings for its network, and so that
+  its chances are the right conditional ones and no possible outcome is left out. Every node is
+  compared with a model, on random networks with up to eight events, four choices, observations with
+  two or three outcomes, fractional costs and overlapping `*` rows. Networks with up to 2,500 plans
+  are also compared with every plan.
 - Reading a network, accepting a sound one, and refusing a faulty one, such as a table with a gap or
   a choice that knows its own consequences.
+- That `--out` never overwrites the network, and that a failed run leaves the old picture alone.
 - That fractions end up in their lowest terms, so that equal ones are written alike, and how they're
   rounded for show.
 - The outline and the picture. Tests read both back and compare them with the tree. They follow each
