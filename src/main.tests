@@ -53,3 +53,39 @@ test "a network that comes by standard input isn't overwritten either" with scen
     expect read_file("road") == road
   })
 }
+
+fn outline_of(network: Str) -> CommandResult { run_command("- --text", input: network) }
+
+test "a cost that's pasted twice is refused" with scenarios {
+  network = """
+    choice road: closed, open
+    chance slab: weak, strong
+      1/4 weak, 3/4 strong
+    cost closure
+      given road
+      closed: 40
+      open: 0
+    cost hit
+      given road, slab
+      open, weak: 200
+      *, *: 0
+    cost closure
+      given road
+      closed: 40
+      open: 0
+    """
+
+  with_tool(() => {
+    expect outline_of(network) == refused(1, "line 12: there's already a cost called 'closure'")
+  })
+}
+
+test "a cost may have a choice's name, or another cost's in different case" with scenarios {
+  network =
+    "choice road: closed, open\ncost road\n  given road\n  closed: 40\n  open: 50\ncost Road\n  3\n"
+  with_tool(() => {
+    expect outline_of(network) == CommandResult {
+      stdout: "Lowest expected cost: 43\n\nroad: 43\n├━ closed (best) → 43\n└─ open → 53\n",
+    }
+  })
+}
