@@ -189,7 +189,7 @@ fn Walk.unfold_from(edit self, step: Size) -> Subtree {
   claim result.root < @tree.nodes.size and @tree.nodes[result.root].step >= step
 
   if step == @order.size {
-    cost = fraction.sum(@source.costs.map(costs => copy costs.at(@states)))
+    cost = fraction.sum(@source.costs.map(part => copy part.amounts.at(@states)))
     return Subtree { root: @tree.add_ending(step, cost), weight: fraction.whole(1) }
   }
 

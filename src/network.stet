@@ -12,12 +12,14 @@ pub type Kind =
 // A variable's states are a choice's options, or a chance's outcomes.
 pub data Variable { name: Text, line: Int, states: List<Text>, kind: Kind }
 
+pub data Cost { name: Text, amounts: Table<Fraction> }
+
 // Choices are made in the order of `variables`. An ending costs the sum of all the `costs`.
 pub data Network {
   title: Text? = none,
   unit: Text? = none,
   variables: List<Variable> = [],
-  costs: List<Table<Fraction>> = [],
+  costs: List<Cost> = [],
 }
 
 pub fn Variable.is_choice(self) -> Bool { @kind is :choice(_, _) }

@@ -1,13 +1,20 @@
 // Reads a network from its text, and checks its names and tables. README.md describes the format.
 import ./fraction { Fraction }
 import ./lookup { Row, Table }
-import ./network { Kind, Network, Variable }
+import ./network { Cost, Kind, Network, Variable }
 import ./syntax { Entry, Line, Mistake }
 
 // The headings are read first, so that an entry can refer to one below it.
 data Declared { name: Text, states: List<Text> }
 
 pub fn read(source: Str) -> Network {
+  // No two costs have the same name.
+  claim if succeeds {
+    every late, cost in result.costs {
+      every early in 0..late { result.costs[early].name != cost.name }
+    }
+  }
+
   entries = syntax.entries(source)
   declared = declare_variables(entries)
   var built = Network {}
@@ -15,7 +22,7 @@ pub fn read(source: Str) -> Network {
     match entry.keyword {
       :title => set_once(edit built.title, entry)
       :unit => set_once(edit built.unit, entry)
-      :cost => built.costs.push(read_costs(entry, declared))
+      :cost => built.costs.push(read_cost(entry, declared))
       :choice | :chance => {
         own = declared[built.variables.size]
         kind = read_kind(entry, own, declared)
@@ -92,12 +99,14 @@ fn read_kind(entry: Entry, own: Declared, declared: [Declared]) -> Kind {
   :choice(offered, knows)
 }
 
-fn read_costs(entry: Entry, declared: [Declared]) -> Table<Fraction> {
-  _ = entry.heading.name(entry.heading.text)
-  read_table(entry, declared, line => {
+fn read_cost(entry: Entry, declared: [Declared]) -> Cost {
+  name = entry.heading.name(entry.heading.text)
+  amounts = read_table(entry, declared, line => {
     fraction.parse(line.text)
       else fail line.mistake("expected a cost such as 40, 2.5 or -1/3, but found '{line.text}'")
   })
+
+  Cost { name, amounts }
 }
 
 // Reads "1/4 weak, 3/4 strong", or just "weak" for a certainty. What's left out can't happen.

@@ -18,7 +18,7 @@ test "the example is read" {
   expect parsed.variables[3].kind is :chance(slopes)
     and "{slopes.at(dug_weak_open_hit)}" == "[0, 0, 1]"
   expect parsed.variables[4].kind is :choice(offered, [2, 3]) and offered.at([0]) == [0]
-  expect parsed.costs.map(costs => "{costs.at(dug_weak_open_hit)}") == ["5", "400"]
+  expect parsed.costs.map(cost => "{cost.amounts.at(dug_weak_open_hit)}") == ["5", "400"]
 }
 
 test "an outcome's name may begin with a number" {
@@ -82,7 +82,7 @@ fn network_naming(first: Str, second: Str) -> Text {
     """
 }
 
-fn Network.tables(self) -> (List<Kind>, List<Table<Fraction>>) {
+fn Network.tables(self) -> (List<Kind>, List<Cost>) {
   (@variables.map(variable => variable.kind), @costs)
 }
 
@@ -96,4 +96,25 @@ test "whatever an option or outcome is called, it means the same in every row or
   }
 
   expect named.tables() == read(network_naming("x", "y")).tables()
+}
+
+test "whichever entry is pasted again, and wherever, it's refused at the later heading" {
+  lines = storm.lines()
+  starts = syntax.entries(storm).map(entry => entry.heading.number - 1) + [lines.size]
+  for entry in 0..starts.size - 1 {
+    start = starts[entry]
+    pasted = lines[start..starts[entry + 1]]
+    for at in starts {
+      later = if at <= start { start + pasted.size } else { at }
+      expect refusal((lines[..at] + pasted + lines[at..]).join("\n"))
+        .starts_with("{later + 1}: there's already a ")
+    }
+  }
+}
+
+test "a cost's name is taken whatever its rows are, and however it's spaced" {
+  first = slab + "cost late fee\n  1\ncost other\n  2\n"
+  heading = each("cost late fee", "cost  late \t fee ", "cost late fee # again")
+  rows = each("", "  1", "  2", "  much", "  given slab\n  *: 1", "  given wind\n  *: 1")
+  expect refusal("{first}{heading}\n{rows}") == "7: there's already a cost called 'late fee'"
 }
