@@ -3,7 +3,6 @@
 ## Open questions about the spec
 - **Does the forecaster ever forget?** Taken as no. Choices are made in the order that they're listed, and each one knows the earlier choices and all that they knew.
 - **What is an "identical ending"?** Taken as any identical remainder of the tree, from a final cost up to a whole run of forks with the same branches, chances and costs. Two forks that only happen to have the same expected cost stay apart.
-- **May two costs have the same name?** Taken as yes, and both are added. So a cost that's pasted twice counts double without warning. The alternative is to refuse it, as for two choices or chances.
 - **Should different costs always look different?** Taken as no, except for a near miss at a choice. So endings of 0.001 and 0.004 both show as ≈0.00, and only the picture's tooltips tell them apart. The alternative is to add places until they differ.
 - **How small is a "small network"?** Taken as having no limit. Each chance with two possible outcomes doubles the time, even one that affects nothing, so about 30 of them run for many minutes without warning. The alternative is to refuse a network past some number of paths.
 
@@ -14,6 +13,7 @@
 4. A thickened choice has the lowest expected cost, and every option that ties with it is thickened too.
 5. Identical endings are drawn once, and sharing them changes no chance and no cost.
 6. A network with a mistake in it is refused, with the line at fault. Nothing is guessed or rescaled.
+7. No two costs in an accepted network have the same name.
 
 ## Other rules that a user would notice
 - Every cost that's shown is a total, which includes what was spent on the way there.
@@ -26,5 +26,6 @@
 - A table needs a row even for a combination that can't happen, and a row that can never match first is refused.
 - A # begins a comment at the start of a line, or where it stands alone, so "path #3" is a name. An option or outcome such as "#3" or "path #" is refused, since a row with it would turn into a comment.
 - Lines end with LF or CR LF. Any other line break, such as a lone CR, is refused, even in a comment.
+- A second cost with the same name is refused at its heading, whatever its rows are.
 - Names are case-sensitive, and a run of spaces counts as one.
 - `--out` refuses to overwrite a file that holds exactly the network that was read, even by a pipe. A run that fails leaves the old picture alone.

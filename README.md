@@ -46,7 +46,8 @@ A network named `-` is read from standard input. The exit code is 1 for a mistak
 - After `given`, each row begins with a value for each name, or `*` for any. The first row that
   matches wins, and every combination needs one.
 - A choice offers all of its options, unless it has rows. It can only be `given` what it knows.
-- There can be any number of costs, which are added up. A negative cost is a gain.
+- There can be any number of costs, which are added up. A negative cost is a gain. Each needs a name
+  that no other cost has, though a choice or a chance may have it.
 - `title` and `unit` are optional. Names can have spaces, but no commas or colons.
 - A `#` begins a comment, so an option or outcome can't begin with one. Write `path #3`, not `#3`.
 
@@ -59,6 +60,7 @@ The proofs start from the network as it was read, and end at the solved tree. Th
 network that's accepted.
 
 Proved:
+- No two costs have the same name.
 - The order of events has every choice and chance exactly once. What comes before a choice is exactly
   the earlier choices, and what it or they are listed as knowing. That includes all that limits its
   options.

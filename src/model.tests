@@ -295,8 +295,8 @@ pub fn Model.source(self) -> Text {
     }
   }
 
-  for grid in @costs {
-    text += "cost fee\n{@grid_text(grid, row => "{row[0]}/{sixths}")}"
+  for number, grid in @costs {
+    text += "cost fee {number}\n{@grid_text(grid, row => "{row[0]}/{sixths}")}"
   }
 
   text

@@ -22,7 +22,7 @@ pub fn read(source: Str) -> Network {
     match entry.keyword {
       :title => set_once(edit built.title, entry)
       :unit => set_once(edit built.unit, entry)
-      :cost => built.costs.push(read_cost(entry, declared))
+      :cost => built.costs.push(read_cost(entry, built.costs, declared))
       :choice | :chance => {
         own = declared[built.variables.size]
         kind = read_kind(entry, own, declared)
@@ -99,8 +99,12 @@ fn read_kind(entry: Entry, own: Declared, declared: [Declared]) -> Kind {
   :choice(offered, knows)
 }
 
-fn read_cost(entry: Entry, declared: [Declared]) -> Cost {
+fn read_cost(entry: Entry, earlier: [Cost], declared: [Declared]) -> Cost {
   name = entry.heading.name(entry.heading.text)
+  if earlier.any(other => other.name == name) {
+    fail entry.heading.mistake("there's already a cost called '{name}'")
+  }
+
   amounts = read_table(entry, declared, line => {
     fraction.parse(line.text)
       else fail line.mistake("expected a cost such as 40, 2.5 or -1/3, but found '{line.text}'")
