@@ -83,3 +83,64 @@ test "any outline reads back as its tree" (seed: u64, length: Length) {
   reading.expect_node(solved, solved.root, lines[0], 0)
   expect reading.next_line == lines.size
 }
+
+test "small endings get enough places to tell them apart" {
+  expect outlined("""
+    unit millions of dollars
+    chance slide: small, large
+      1/2 small, 1/2 large
+    cost cleanup
+      given slide
+      small: 0.001
+      large: 0.004
+    """)
+    == """
+      Lowest expected cost: 1/400 ≈0.002 (millions of dollars)
+
+      slide: ≈0.002
+      ├─ 1/2 small → 0.001
+      └─ 1/2 large → 0.004
+
+      """
+}
+
+// The first two differ at two places, where the last two don't, and then meet again at three.
+test "endings are all told apart at once" {
+  expect outlined("""
+    chance slide: small, medium, large
+      1/3 small, 1/3 medium, 1/3 large
+    cost cleanup
+      given slide
+      small: 0.0049
+      medium: 0.0051
+      large: 0.0111
+    """)
+    == """
+      Lowest expected cost: 211/30000 ≈0.0070
+
+      slide: ≈0.0070
+      ├─ 1/3 small → 0.0049
+      ├─ 1/3 medium → 0.0051
+      └─ 1/3 large → 0.0111
+
+      """
+}
+
+test "a fork may round like an ending" {
+  expect outlined("""
+    chance slide: small, large
+      99.9% small, 0.1% large
+    cost cleanup
+      given slide
+      small: 1/3
+      large: 2/3
+    """)
+    == """
+      Lowest expected cost: 1001/3000 ≈0.33
+
+      slide: ≈0.33
+      ├─ 999/1000 small → ≈0.33
+      └─ 1/1000 large → ≈0.67
+
+      """
+}
