@@ -3,7 +3,6 @@
 ## Open questions about the spec
 - **Does the forecaster ever forget?** Taken as no. Choices are made in the order that they're listed, and each one knows the earlier choices and all that they knew.
 - **What is an "identical ending"?** Taken as any identical remainder of the tree, from a final cost up to a whole run of forks with the same branches, chances and costs. Two forks that only happen to have the same expected cost stay apart.
-- **Should different costs always look different?** Taken as no, except for a near miss at a choice. So endings of 0.001 and 0.004 both show as ≈0.00, and only the picture's tooltips tell them apart. The alternative is to add places until they differ.
 - **How small is a "small network"?** Taken as having no limit. Each chance with two possible outcomes doubles the time, even one that affects nothing, so about 30 of them run for many minutes without warning. The alternative is to refuse a network past some number of paths.
 
 ## Rules that must always hold
@@ -14,6 +13,7 @@
 5. Identical endings are drawn once, and sharing them changes no chance and no cost.
 6. A network with a mistake in it is refused, with the line at fault. Nothing is guessed or rescaled.
 7. No two costs in an accepted network have the same name.
+8. Two endings with different costs never show the same number, in the outline or the picture.
 
 ## Other rules that a user would notice
 - Every cost that's shown is a total, which includes what was spent on the way there.
@@ -22,7 +22,8 @@
 - The cheapest option is thickened at every choice. Off the cheapest plan, it's thick and gray.
 - The cheapest plan is in color from end to end: blue, or orange at a tie. Lines that skip a column toward the same node merge, and there color is drawn over gray, and orange over blue.
 - A rounded number begins with ≈, and a half rounds to even. A node's tooltip has its exact cost.
-- Costs have up to two decimal places, or more if a near miss would look like a tie. Percentages have up to one, or more if they'd look like 0 or 100.
+- Costs are rounded to the fewest decimal places, two or more, at which no option that isn't cheapest rounds like its choice, and no two different endings round alike. That one count serves the whole tree and the lowest expected cost. A fork's cost may still round like another fork's or an ending's.
+- Percentages have up to one decimal place, or more if they'd look like 0 or 100.
 - A table needs a row even for a combination that can't happen, and a row that can never match first is refused.
 - A # begins a comment at the start of a line, or where it stands alone, so "path #3" is a name. An option or outcome such as "#3" or "path #" is refused, since a row with it would turn into a comment.
 - Lines end with LF or CR LF. Any other line break, such as a lone CR, is refused, even in a comment.

@@ -56,8 +56,8 @@ if most of the tree is shared. Half a million with little to share take 2 to 4 G
 
 ## What's proved and what's tested
 
-The proofs start from the network as it was read, and end at the solved tree. They hold for every
-network that's accepted.
+The proofs start from the network as it was read, and end at the solved tree and the rounding of its
+costs. They hold for every network that's accepted.
 
 Proved:
 - No two costs have the same name.
@@ -75,6 +75,9 @@ Proved:
 - Going by the tree's chances and endings, a plan that keeps to chosen options costs just what the
   tree says, and no plan through the tree costs less.
 - The tree never holds the same ending or fork twice, as long as equal fractions are written alike.
+- The count of decimal places that's picked for costs is the fewest, two or more, at which no two
+  different endings round alike, and no option that isn't cheapest rounds like its choice. Rounding
+  goes to the nearest, and a half to even.
 
 Checked on every run: cancelling a fraction leaves no remainder, every choice has a cheapest option,
 the options at a choice all leave the same chance of what was observed before it, and no path that
@@ -89,8 +92,10 @@ Only tested:
 - Reading a network, accepting a sound one, and refusing a faulty one, such as a table with a gap or
   a choice that knows its own consequences.
 - That `--out` never overwrites the network, and that a failed run leaves the old picture alone.
-- That fractions end up in their lowest terms, so that equal ones are written alike, and how they're
-  rounded for show.
+- That fractions end up in their lowest terms, so that equal ones are written alike, and how a
+  rounded one is written out.
+- That the outline and the picture use the places that were picked, and so never show two different
+  endings as the same number.
 - The outline and the picture. Tests read both back and compare them with the tree. They follow each
   line of the SVG to the node that it reaches, and see that its chances total one, that just the
   cheapest options are thick, and that just the cheapest plan is in color.

@@ -155,12 +155,17 @@ pub Fraction is Shown {
 }
 
 // Counts in units of the last place. Halves go to even, so two rounded chances still total 100%.
-fn Fraction.rounded(self, places: Size) -> Integer {
+pub fn Fraction.rounded(self, places: Size) -> Integer {
+  claim result.value() == @value().rounded(places)
+
   @numerator.mul(power_of_ten(places)).div_rounded(@denominator, :half_even)
     else panic("a denominator isn't zero")
 }
 
 pub fn Fraction.rounds_like(self, other: Fraction, places: Size) -> Bool {
+  claim result == (@value().rounded(places) == other.value().rounded(places))
+
+  proof @rounded(places).equals_by_value(other.rounded(places))
   @rounded(places) == other.rounded(places)
 }
 

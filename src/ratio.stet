@@ -1,5 +1,6 @@
 // Schoolbook arithmetic on ratios, which cancels nothing. Claims use it to say what a fraction is
 // worth, and it never runs.
+import big
 
 pub spec data Ratio { top: Int, bottom: Int } where bottom > 0
 
@@ -17,6 +18,14 @@ pub spec fn Ratio.plus(self, other: Ratio) -> Ratio {
 
 pub spec fn Ratio.times(self, other: Ratio) -> Ratio {
   Ratio { top: @top * other.top, bottom: @bottom * other.bottom }
+}
+
+// The nearest whole number of units of the last place. A half goes to even.
+pub spec fn Ratio.rounded(self, places: Int) -> Int {
+  scaled = @top * big.power(10, places)
+  below = scaled.floor_div(@bottom)
+  twice_over = 2 * scaled.floor_mod(@bottom)
+  if twice_over < @bottom or (twice_over == @bottom and below % 2 == 0) { below } else { below + 1 }
 }
 
 pub spec fn sum(terms: [Ratio]) -> Ratio {

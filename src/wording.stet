@@ -1,12 +1,17 @@
 // The words and numbers that the picture and the outline have in common.
+import big { Integer }
 import ./fan { Fan }
-import ./tree { Node }
+import ./tree { Node, NodeId }
+
+spec fn shown(node: Node, places: Int) -> Int { node.cost.value().rounded(places) }
 
 // No option that isn't cheapest rounds like its choice.
 spec fn shows_near_misses(node: Node, nodes: [Node], places: Size) -> Bool {
   every at, branch in node.branches {
-    if node.kind is :choice(is_chosen) and not is_chosen[at] {
-      not nodes[branch.next].cost.rounds_like(node.cost, places)
+    if node.kind is :choice(is_chosen)
+        and is_chosen.get(at) == false
+        and nodes.get(branch.next) is some(option) {
+      shown(option, places) != shown(node, places)
     }
   }
 }
@@ -16,7 +21,7 @@ spec fn shows_endings_apart(nodes: [Node], places: Size) -> Bool {
   every node in nodes {
     every other in nodes {
       if node.kind is :ending and other.kind is :ending and node.cost != other.cost {
-        not node.cost.rounds_like(other.cost, places)
+        shown(node, places) != shown(other, places)
       }
     }
   }
@@ -27,19 +32,59 @@ spec fn is_clear_at(nodes: [Node], places: Size) -> Bool {
     and every node in nodes { shows_near_misses(node, nodes, places) }
 }
 
-// Costs are written with two decimal places, or as many more as it takes for no near miss to look
-// like a tie.
+// Costs are written with the fewest decimal places, two or more, at which no near miss looks like a
+// tie and no ending looks like another. Costs that differ at some places can round alike at the
+// next, so each count is tried against the whole tree.
 pub fn cost_places(solved: Fan) -> Size {
   claim result >= 2 and is_clear_at(solved.tree.nodes, result)
   claim every fewer in 2..result { not is_clear_at(solved.tree.nodes, fewer) }
 
   nodes = solved.tree.nodes
   var places: Size = 2
-  while nodes.any(node => has_false_tie(node, nodes, places)) { places += 1 }
+  while has_alike_endings(nodes, places) or nodes.any(node => has_false_tie(node, nodes, places)) {
+    places += 1
+  }
+
   places
 }
 
+fn has_alike_endings(nodes: [Node], places: Size) -> Bool {
+  claim result == not shows_endings_apart(nodes, places)
+
+  var first_to_show = Map<Integer, NodeId>()
+  for id, node in nodes {
+    invariant every number, first in first_to_show {
+      first < id and nodes[first].kind is :ending and shown(nodes[first], places) == number.value()
+    }
+
+    invariant every passed in nodes[..id] {
+      if passed.kind is :ending {
+        any number, first in first_to_show {
+          number.value() == shown(passed, places)
+            and first < id
+            and nodes[first].cost == passed.cost
+        }
+      }
+    }
+
+    if node.kind is not :ending { continue }
+
+    first = first_to_show.get_or_insert(node.cost.rounded(places), id)
+    if nodes[first].cost != node.cost { return true }
+  }
+
+  prove every a, _ in first_to_show {
+    every b, _ in first_to_show { (a == b) == (a.value() == b.value()) }
+  } by {
+    a.equals_by_value(b)
+  }
+
+  false
+}
+
 fn has_false_tie(node: Node, nodes: [Node], places: Size) -> Bool {
+  claim result == not shows_near_misses(node, nodes, places)
+
   any at, branch in node.branches {
     not node.may_follow(at) and nodes[branch.next].cost.rounds_like(node.cost, places)
   }
