@@ -28,7 +28,7 @@ expect_text out 'dig a pit (best) → test pit: 31.4'
 
 printf 'choice road: closed, open\n  knows road\n' > peeking
 expect_exit 1 "$PROGRAM" peeking
-expect_text err "line 1: 'road' can't know 'road'"
+expect_text err "line 2: 'road' can't know 'road'"
 
 expect_exit 2 "$PROGRAM" missing
 expect_text err 'no such file or folder'
