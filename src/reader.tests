@@ -118,3 +118,13 @@ test "a cost's name is taken whatever its rows are, and however it's spaced" {
   rows = each("", "  1", "  2", "  much", "  given slab\n  *: 1", "  given wind\n  *: 1")
   expect refusal("{first}{heading}\n{rows}") == "7: there's already a cost called 'late fee'"
 }
+
+test "a stray word on any indented line is refused at that line" {
+  lines = storm.lines()
+  for at, line in lines {
+    if not line.starts_with(" ") or line.has('#') { continue }
+
+    damaged = "{lines[..=at].join("\n")} oops\n{lines[at + 1..].join("\n")}"
+    expect read(damaged) fails Mistake { line: at + 1, .. }
+  }
+}

@@ -1,3 +1,4 @@
+import random
 import ./reader
 
 const storm: Str = embed "../examples/storm.txt"
@@ -77,4 +78,73 @@ test "what a choice can't depend on is refused at its 'given'" {
       strong: closed, open
     """)
     == "7: 'road' depends on 'slab', which isn't known by then"
+}
+
+// Writes a line, perhaps after comments and blank lines, and returns its number.
+fn write_line(edit lines: List<Text>, text: Str, edit rng: random.Rng) -> Int {
+  for _ in 0..rng.below(3) {
+    lines.push(if rng.below(2) == 0 { "" } else { "  # a note" })
+  }
+
+  lines.push(text)
+  lines.size
+}
+
+// These events, and all that influence them.
+fn with_causes(events: [Text], causes: Map<Text, List<Text>>) -> List<Text> {
+  var found = copy events
+  for _ in 0..causes.size {
+    for cause in found.flat_map(event => copy causes[event]) { found.push_unique(cause) }
+  }
+
+  found
+}
+
+test "however it's wired and laid out, a network is refused at a line that's at fault" (seed: u64) {
+  var rng = random.new(seed), causes = Map<Text, List<Text>>()
+  events: List<Text> = ["a", "b", "c", "d"]
+  for event in events { causes[event] = events.filter(_ => rng.below(7) == 0) }
+
+  var unmade = events.filter(_ => rng.below(2) == 0)
+  var known = List<Text>(), lines = List<Text>(), at_fault = List<Int>()
+  for event in events {
+    is_choice = unmade.has(event)
+    given = causes[event]
+    knows = events.filter(_ => is_choice and rng.below(5) == 0)
+    known += knows
+
+    keyword = if is_choice { "choice" } else { "chance" }
+    heading = write_line(edit lines, "{keyword} {event}: yes, no", edit rng)
+    if with_causes(given, causes).has(event) { at_fault.push(heading) }
+
+    // Each indented line, and whether it's at fault.
+    var details = List<(Text, Bool)>()
+    if knows.size > 0 {
+      is_too_early = with_causes(knows, causes).any(cause => unmade.has(cause))
+      details.push(("knows {knows.join(", ")}", is_too_early))
+    }
+
+    if given.size > 0 {
+      is_unseen = is_choice and given.any(needed => not known.has(needed))
+      details.push(("given {given.join(", ")}", is_unseen))
+      details.push(("{given.map(_ => "*").join(", ")}: yes", false))
+    } else {
+      details.push(("yes", false))
+    }
+
+    rng.shuffle(edit details)
+    for (text, is_faulty) in details {
+      number = write_line(edit lines, "  {text}", edit rng)
+      if is_faulty { at_fault.push(number) }
+    }
+
+    if is_choice { known.push(unmade.remove(0)) }
+  }
+
+  _ = order(reader.read(lines.join("\n")).variables) catch mistake {
+    expect at_fault.has(mistake.line)
+    return
+  }
+
+  expect at_fault.is_empty()
 }
