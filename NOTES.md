@@ -27,6 +27,7 @@
 - A table needs a row even for a combination that can't happen, and a row that can never match first is refused.
 - A # begins a comment at the start of a line, or where it stands alone, so "path #3" is a name. An option or outcome such as "#3" or "path #" is refused, since a row with it would turn into a comment.
 - Lines end with LF or CR LF. Any other line break, such as a lone CR, is refused, even in a comment.
+- What a choice can't know is refused at its `knows` line, and what it's `given` without knowing at its `given` line. A circle of influences and a table with a missing row are refused at a heading.
 - A second cost with the same name is refused at its heading, whatever its rows are.
 - Names are case-sensitive, and a run of spaces counts as one.
 - `--out` refuses to overwrite a file that holds exactly the network that was read, even by a pipe. A run that fails leaves the old picture alone.

@@ -89,8 +89,8 @@ Only tested:
   compared with a model, on random networks with up to eight events, four choices, observations with
   two or three outcomes, fractional costs and overlapping `*` rows. Networks with up to 2,500 plans
   are also compared with every plan.
-- Reading a network, accepting a sound one, and refusing a faulty one, such as a table with a gap or
-  a choice that knows its own consequences.
+- Reading a network, accepting a sound one, and refusing a faulty one at the line at fault, such as
+  a table with a gap or a choice that knows its own consequences.
 - That `--out` never overwrites the network, and that a failed run leaves the old picture alone.
 - That fractions end up in their lowest terms, so that equal ones are written alike, and how a
   rounded one is written out.

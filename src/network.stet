@@ -9,8 +9,11 @@ pub type Kind =
   // Each row lists the states that are on offer. `knows` is what's observed before choosing.
   | choice(offered: Table<List<Size>>, knows: List<Size>)
 
+// Where a variable was written. A `given` or a `knows` that was left out is at the heading.
+pub data Lines { heading: Int, given: Int, knows: Int }
+
 // A variable's states are a choice's options, or a chance's outcomes.
-pub data Variable { name: Text, line: Int, states: List<Text>, kind: Kind }
+pub data Variable { name: Text, lines: Lines, states: List<Text>, kind: Kind }
 
 pub data Cost { name: Text, amounts: Table<Fraction> }
 

@@ -1,7 +1,7 @@
 // Reads a network from its text, and checks its names and tables. README.md describes the format.
 import ./fraction { Fraction }
 import ./lookup { Row, Table }
-import ./network { Cost, Kind, Network, Variable }
+import ./network { Cost, Kind, Lines, Network, Variable }
 import ./syntax { Entry, Line, Mistake }
 
 // The headings are read first, so that an entry can refer to one below it.
@@ -26,8 +26,8 @@ pub fn read(source: Str) -> Network {
       :choice | :chance => {
         own = declared[built.variables.size]
         kind = read_kind(entry, own, declared)
-        line = entry.heading.number
-        built.variables.push(Variable { name: own.name, line, states: own.states, kind })
+        lines = lines_of(entry)
+        built.variables.push(Variable { name: own.name, lines, states: own.states, kind })
       }
     }
   }
@@ -37,6 +37,15 @@ pub fn read(source: Str) -> Network {
   }
 
   built
+}
+
+fn lines_of(entry: Entry) -> Lines {
+  heading = entry.heading.number
+  Lines {
+    heading,
+    given: entry.given?.number else heading,
+    knows: entry.knows?.number else heading,
+  }
 }
 
 fn set_once(edit setting: Text?, entry: Entry) {

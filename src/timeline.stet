@@ -91,7 +91,8 @@ pub fn order(variables: [Variable]) -> List<Size> {
 
     learn_chances(edit learned, variable.knows(), variables)
     if variable.given().first_where(needed => not learned.has(needed)) is some(unseen) {
-      fail refusal(variable, "depends on '{variables[unseen].name}', which isn't known by then")
+      reason = "depends on '{variables[unseen].name}', which isn't known by then"
+      fail refusal(variable, variable.lines.given, reason)
     }
 
     learned.push(choice)
@@ -121,8 +122,8 @@ fn learn_chances(edit learned: List<Size>, events: [Size], variables: [Variable]
   }
 }
 
-fn refusal(variable: Variable, reason: Str) -> Mistake {
-  Mistake { line: variable.line, message: "'{variable.name}' {reason}" }
+fn refusal(variable: Variable, line: Int, reason: Str) -> Mistake {
+  Mistake { line, message: "'{variable.name}' {reason}" }
 }
 
 pub fn causes_first(variables: [Variable]) -> List<Size> {
@@ -136,7 +137,8 @@ pub fn causes_first(variables: [Variable]) -> List<Size> {
 
   sorted = causes.reverse_toposort() catch cycle {
     names = (cycle.nodes + [cycle.nodes[0]]).map(variable => variables[variable].name)
-    fail refusal(variables[cycle.nodes[0]], "influences itself: {names.join(" given ")}")
+    first = variables[cycle.nodes[0]]
+    fail refusal(first, first.lines.heading, "influences itself: {names.join(" given ")}")
   }
 
   sorted.map(variable => Size(variable))
@@ -148,9 +150,10 @@ fn check_observable(variables: [Variable], choice: Size, seen: Size) {
     seen < variables.size and (seen < choice or not variables[seen].is_choice())
   }
 
+  line = variables[choice].lines.knows
   problem = "can't know '{variables[seen].name}'"
   if variables[seen].is_choice() and seen >= choice {
-    fail refusal(variables[choice], "{problem}, which hasn't been chosen yet")
+    fail refusal(variables[choice], line, "{problem}, which hasn't been chosen yet")
   }
 
   pending = graph.first_reachable(
@@ -161,6 +164,7 @@ fn check_observable(variables: [Variable], choice: Size, seen: Size) {
 
   fail refusal(
     variables[choice],
+    line,
     "{problem}, which isn't settled until '{variables[pending].name}' is chosen",
   )
 }
