@@ -89,3 +89,22 @@ test "a cost may have a choice's name, or another cost's in different case" with
     }
   })
 }
+
+test "a lone outcome called 'given up' is certain" with scenarios {
+  network = """
+    choice road: closed, open
+    chance search: given up, found
+      given up
+    cost harm
+      given road, search
+      closed, *: 40
+      open, given up: 70
+      open, found: 10
+    """
+
+  with_tool(() => {
+    expect outline_of(network) == CommandResult {
+      stdout: "Lowest expected cost: 40\n\nroad: 40\n├━ closed (best) → 40\n└─ open → 70\n",
+    }
+  })
+}
