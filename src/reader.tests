@@ -128,3 +128,34 @@ test "a stray word on any indented line is refused at that line" {
     expect read(damaged) fails Mistake { line: at + 1, .. }
   }
 }
+
+test "whatever an outcome is called, it's certain as a chance's only line" {
+  start = each("", "given ", "knows ", "given  given ", "cost ", "1/2 ")
+  name = "{start}{each("up", "slab", "given")}"
+  above = each("", "\n  # why\n")
+  below = each("", " # why\n", "\r\n  # why\r\n \r\n# more\r\ncost fee\r\n  1")
+  heading = "{slab}chance search: {each("{name} , found", "found,{name}")}\n{above}"
+  expect read("{heading}  {name}{below}") == read("{heading}  1 {name}{below}")
+}
+
+test "any other line that begins with 'given' or 'knows' keeps its meaning" {
+  search = slab + "chance search: given slab, knows slab, found\n"
+  gap = each("", "\n", "# why\n")
+  expect read("{search}  given slab\n{gap}  *: given slab").variables[1].given() == [0]
+  expect read("{search}  *: given slab\n{gap}  given slab").variables[1].given() == [0]
+  expect refusal("{search}  knows slab\n{gap}  found") == "4: only a choice has 'knows'"
+  expect refusal("{search}  found\n  knows slab") == "5: only a choice has 'knows'"
+  expect refusal("{search}  given slab\n  given slab")
+    == "5: this chance already has a 'given' line"
+
+  expect refusal("{search}  knows Slab") == "4: only a choice has 'knows'"
+  expect refusal("{search}  given sla") == "4: there's no choice or chance called 'sla'"
+  expect refusal("{search}  given slab, knows slab")
+    == "4: there's no choice or chance called 'knows slab'"
+  expect refusal("chance given up: a, b\n  given up")
+    == "2: there's no choice or chance called 'up'"
+
+  expect read("{slab}choice road: knows slab, open\n  knows slab").variables[1].knows() == [0]
+  expect refusal("choice road: given up, open\n  given up")
+    == "2: there's no choice or chance called 'up'"
+}
