@@ -43,6 +43,9 @@ A network named `-` is read from standard input. The exit code is 1 for a mistak
 - List choices in the order that they're made. Chances and costs can go anywhere.
 - Write chances from cause to effect, as fractions, decimals or percentages. Each row has to total
   exactly one. An outcome on its own is certain, and one that's left out can't happen.
+- An indented line with no colon that begins with the word `given` or `knows` is read as a list of
+  names, unless it's a chance's only indented line, comments aside, and exactly one of its outcomes.
+  Then that outcome is certain, even if it's called `given up`.
 - After `given`, each row begins with a value for each name, or `*` for any. The first row that
   matches wins, and every combination needs one.
 - A choice offers all of its options, unless it has rows. It can only be `given` what it knows.

@@ -20,8 +20,9 @@ pub data Entry {
 
 pub fn entries(source: Str) -> List<Entry> {
   var found = List<Entry>()
-  for index, raw in source.trim_prefix("\u{feff}").lines() {
-    line = Line { number: index + 1, text: without_comment(raw.words().list().join(" ")) }
+  lines = source.trim_prefix("\u{feff}").lines()
+  for index, raw in lines {
+    line = Line { number: index + 1, text: content_of(raw) }
     if raw.trim_end().chars.any(is_unusual_line_break) {
       fail line.mistake("this line ends with an unusual line break. Save the file with LF or CR LF")
     }
@@ -36,7 +37,12 @@ pub fn entries(source: Str) -> List<Entry> {
         fail line.mistake("this indented line has no heading above it")
       }
 
-      found[found.size - 1].add_detail(line)
+      edit entry = found[found.size - 1]
+      if entry.is_lone_outcome(line, lines[index + 1..]) {
+        entry.rows.push(line)
+      } else {
+        entry.add_detail(line)
+      }
     } else {
       found.push(start_entry(line))
     }
@@ -50,6 +56,8 @@ fn is_unusual_line_break(char: Char) -> Bool {
   char is '\r' | '\u{b}' | '\u{c}' | '\u{85}' | '\u{2028}' | '\u{2029}'
 }
 
+fn content_of(raw: Str) -> Text { without_comment(raw.words().list().join(" ")) }
+
 // A # inside a line only begins a comment if it stands alone, so that "path #3" can be a name.
 fn without_comment(text: Str) -> Text {
   if text.starts_with("#") { "" } else { text.cut_text(" # ").0.trim_suffix(" #") }
@@ -61,6 +69,17 @@ fn start_entry(line: Line) -> Entry {
     else fail line.mistake("expected title, unit, choice, chance or cost, or an indented line")
   text = rest else fail line.mistake("expected something after '{word}'")
   Entry { keyword, heading: Line { number: line.number, text } }
+}
+
+// A chance's only indented line is a row if it's one of the outcomes, even one such as "given up".
+fn Entry.is_lone_outcome(self, line: Line, below: [Str]) -> Bool {
+  if @keyword != :chance or @given is not none or not @rows.is_empty() { return false }
+
+  next = below.first_where(raw => not content_of(raw).is_empty())
+  if next is some(raw) and raw[0].is_space() { return false }
+
+  outcomes = @heading.text.cut(':').1 else return false
+  outcomes.split(',').any(outcome => outcome.trim() == line.text)
 }
 
 fn Entry.add_detail(edit self, line: Line) {
