@@ -1,9 +1,7 @@
 # Notes
 
 ## Open questions about the spec
-- **Does the forecaster ever forget?** Taken as no. Choices are made in the order that they're listed, and each one knows the earlier choices and all that they knew.
-- **What is an "identical ending"?** Taken as any identical remainder of the tree, from a final cost up to a whole run of forks with the same branches, chances and costs. Two forks that only happen to have the same expected cost stay apart.
-- **How small is a "small network"?** Taken as having no limit. Each chance with two possible outcomes doubles the time, even one that affects nothing, so about 30 of them run for many minutes without warning. The alternative is to refuse a network past some number of paths.
+None.
 
 ## Rules that must always hold
 1. No choice depends on something that hasn't been observed yet.
@@ -16,6 +14,9 @@
 8. Two endings with different costs never show the same number, in the outline or the picture.
 
 ## Other rules that a user would notice
+- The forecaster never forgets. Choices are made in the order that they're listed, and each one knows the earlier choices and all that they knew.
+- Any identical remainder of the tree is shared, from a final cost up to a whole run of forks with the same branches, chances and costs. Two forks that only cost the same stay apart.
+- There's no limit on a network's size. Each chance with two possible outcomes doubles the time, even one that affects nothing, so about 30 of them run for many minutes without warning.
 - Every cost that's shown is a total, which includes what was spent on the way there.
 - An outcome that can't happen has no branch. A chance whose outcomes all lead to the identical remainder has no fork, but a choice with one option is still shown.
 - A fork's branches are in the order of its heading, however a row lists them.
