@@ -12,6 +12,10 @@ None.
 6. A network with a mistake in it is refused, with the line at fault. Nothing is guessed or rescaled.
 7. No two costs in an accepted network have the same name.
 8. Two endings with different costs never show the same number, in the outline or the picture.
+9. With `--vary`, the ranges cover A to B with no gap or overlap, and neighbors have different plans.
+10. At every number in a range, ends included, its plan costs exactly the lowest expected cost of the network with that number written in.
+11. No range's plan depends on something that hasn't been observed yet.
+12. No two labels on the chart overlap.
 
 ## Other rules that a user would notice
 - The forecaster never forgets. Choices are made in the order that they're listed, and each one knows the earlier choices and all that they knew.
@@ -32,3 +36,8 @@ None.
 - A second cost with the same name is refused at its heading, whatever its rows are.
 - Names are case-sensitive, and a run of spaces counts as one.
 - `--out` refuses to overwrite a file that holds exactly the network that was read, even by a pipe. A run that fails leaves the old picture alone.
+- With `--vary`, a faulty network is refused before LINE, `--outcome`, A or B is compared with it or read as a fraction. An option that comes without `--vary`, or a LINE that isn't an integer, is refused before the network is read.
+- A range's plan leaves out a choice that it never reaches, so a flip there splits no range. A network with no choice has one range, whose plan has no lines.
+- The numbers that `--vary` writes have four places, whatever the tree would use.
+- The chart's cost axis fits the lowest expected cost, with a margin, so it needn't begin at zero. Colors repeat after ten plans, and the chart grows when its labels need more room.
+- On the chart, flips are labeled with four places, or more if two would look alike. The list of plans has them exactly.
