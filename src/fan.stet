@@ -1,15 +1,13 @@
 // Unfolds a network into its solved decision tree.
 //
-// The paths are walked in the timeline's order, where evidence may come before its cause. So a
-// listed chance is counted at the step where the last variable in its table gets a state. A branch
-// weighs the product of those, summed over the paths below it, and scaling a fork's weights to
-// total one is then Bayes' rule. Before it takes a branch, the walk looks ahead at the causes of
-// what it has passed, to see that the branch can happen.
+// A branch weighs the product of the chances that the walk counts, summed over the paths below it.
+// Scaling a fork's weights to total one is then Bayes' rule.
 import graph
 import ./fraction { Fraction }
 import ./network { Network, Variable }
 import ./timeline
 import ./tree { Branch, Node, NodeId, Tree }
+import ./walk { Walk }
 
 pub type Role =
   | choice
@@ -85,23 +83,14 @@ pub fn unfold(source: Network) -> Fan {
   }
 
   order = timeline.order(source.variables)
-  by_cause = timeline.causes_first(source.variables)
-  var walk = Walk {
-    source,
-    order,
-    counted_at: chances_by_step(source, order),
-    ahead: List.filled_by(order.size, step => causes_ahead(source, order[..step + 1], by_cause)),
-    states: List.filled(order.size, 0),
-    tree: Tree(),
-  }
-
-  whole = walk.unfold_from(0)
+  var unfolding = Unfolding { walk: Walk(source, order), tree: Tree() }
+  whole = unfolding.unfold_from(0)
   steps = List.filled_by(order.size, step => describe_step(source, order, step))
   solved = Fan {
     title: source.title,
     unit: source.unit,
     steps,
-    tree: take walk.tree,
+    tree: take unfolding.tree,
     root: whole.root,
   }
 
@@ -114,96 +103,35 @@ pub fn unfold(source: Network) -> Fan {
   solved
 }
 
-// Lists for each step the chances whose tables can first be looked up there. `order` may leave out
-// variables that don't influence the rest.
-fn chances_by_step(source: Network, order: [Size]) -> List<List<Size>> {
-  var counted_at = List<List<Size>>.filled(order.size, [])
-  for id in order {
-    variable = source.variables[id]
-    if variable.is_choice() { continue }
+type Unfolding { walk: Walk, tree: Tree }
 
-    step = order.find_last_where(other => other == id or variable.given().has(other))
-      else panic("the order has this variable")
-    counted_at[step].push(id)
-  }
-
-  counted_at
-}
-
-// `counted` has the chances whose tables can first be looked up once this variable has a state.
-data Cause { variable: Size, counted: List<Size> }
-
-// The chances that haven't been passed yet but influence one that has, in the order of `by_cause`.
-fn causes_ahead(source: Network, passed: [Size], by_cause: [Size]) -> List<Cause> {
-  influences = graph.reachable(passed, effect => copy source.variables[effect].given())
-  ahead = by_cause.filter(id => influences.has(id) and not passed.has(id))
-  counted_at = chances_by_step(source, passed + ahead)
-  List.filled_by(ahead.size, at => Cause {
-    variable: ahead[at],
-    counted: counted_at[passed.size + at],
-  })
-}
-
-// Whether these causes can turn out in some way that allows the states before them. It overwrites
-// their own states as it searches.
-fn can_explain(source: Network, causes: [Cause], edit states: [Size]) -> Bool {
-  [cause, ..] = causes else return true
-  for state in 0..source.variables[cause.variable].states.size {
-    states[cause.variable] = state
-    is_allowed = cause.counted.all(id => chance_of(source, id, states).is_positive())
-    if is_allowed and can_explain(source, causes[1..], edit states) { return true }
-  }
-
-  false
-}
-
-// What a chance's table lists for its own state, given the states of its causes.
-fn chance_of(source: Network, id: Size, states: [Size]) -> read Fraction {
-  :chance(chances) = source.variables[id].kind else panic("only chances are counted")
-  chances.at(states)[states[id]]
-}
-
-// `states` is indexed by variable, and is current for the steps that the walk has passed.
-type Walk {
-  source: read Network,
-  order: [Size],
-  counted_at: List<List<Size>>,
-  ahead: List<List<Cause>>,
-  states: List<Size>,
-  tree: Tree,
-}
-
-spec fn Walk.is_on_timeline(self) -> Bool {
-  every node in @tree.nodes { is_in_place(node, @source.variables, @order) }
+spec fn Unfolding.is_on_timeline(self) -> Bool {
+  every node in @tree.nodes { is_in_place(node, @walk.source.variables, @walk.order) }
 }
 
 data Subtree { root: NodeId, weight: Fraction }
 
 // The path so far has to be one that can happen, so no time goes on a dead end.
-fn Walk.unfold_from(edit self, step: Size) -> Subtree {
+fn Unfolding.unfold_from(edit self, step: Size) -> Subtree {
   proved require @is_on_timeline()
   claim @is_on_timeline()
-  claim @order == old @order and @source == old @source
+  claim @walk.order == old @walk.order and @walk.source == old @walk.source
   claim (old @tree.nodes).is_prefix_of(@tree.nodes)
   claim result.weight.is_positive()
   claim result.root < @tree.nodes.size and @tree.nodes[result.root].step >= step
 
-  if step == @order.size {
-    cost = fraction.sum(@source.costs.map(part => copy part.amounts.at(@states)))
+  if step == @walk.order.size {
+    cost = @walk.total_cost(@walk.source)
     return Subtree { root: @tree.add_ending(step, cost), weight: fraction.whole(1) }
   }
 
   var branches = List<Branch>(), weights = List<Fraction>()
-  for state in @open_states(step) {
+  for state in @walk.open_states(step) {
     invariant every branch in branches {
       branch.next < @tree.nodes.size and @tree.nodes[branch.next].step > step
     }
 
-    @states[@order[step]] = state
-    listed = @listed_chance(step)
-    can_happen = listed.is_positive() and can_explain(@source, @ahead[step], edit @states)
-    if not can_happen { continue }
-
+    listed = @walk.enter(step, state) else continue
     rest = @unfold_from(step + 1)
     branches.push(Branch { state, next: rest.root })
     weights.push(listed.times(rest.weight))
@@ -211,7 +139,7 @@ fn Walk.unfold_from(edit self, step: Size) -> Subtree {
 
   if branches.is_empty() { panic("the walk only enters a path that can happen") }
 
-  if @source.variables[@order[step]].is_choice() {
+  if @walk.source.variables[@walk.order[step]].is_choice() {
     if weights.any(weight => weight != weights[0]) {
       panic("a choice can't change the chance of what was observed before it")
     }
@@ -222,20 +150,6 @@ fn Walk.unfold_from(edit self, step: Size) -> Subtree {
 
   // allow(slow-guard): adding a fork visits each of its branches anyway.
   Subtree { root: @tree.add_chance(step, branches, weights), weight: fraction.sum(weights) }
-}
-
-fn Walk.open_states(self, step: Size) -> List<Size> {
-  variable = @source.variables[@order[step]]
-  match variable.kind {
-    :choice(offered, _) => offered.at(@states)
-    :chance(_) => List.filled_by(variable.states.size, state => state)
-  }
-}
-
-fn Walk.listed_chance(self, step: Size) -> Fraction {
-  var product = fraction.whole(1)
-  for id in @counted_at[step] { product = product.times(chance_of(@source, id, @states)) }
-  product
 }
 
 fn describe_step(source: Network, order: [Size], step: Size) -> Step {
