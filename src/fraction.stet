@@ -52,6 +52,15 @@ pub fn Fraction.plus(self, other: Fraction) -> Fraction {
   )
 }
 
+pub fn Fraction.minus(self, other: Fraction) -> Fraction {
+  claim result.value().plus(other.value()).equals(@value())
+
+  in_lowest_terms(
+    @numerator.mul(other.denominator).sub(other.numerator.mul(@denominator)),
+    @denominator.mul(other.denominator),
+  )
+}
+
 pub fn Fraction.times(self, other: Fraction) -> Fraction {
   claim result.value().equals(@value().times(other.value()))
 

@@ -26,6 +26,7 @@ test "arithmetic agrees with whole numbers" (a: i16, b: Positive, c: Positive, d
   left = number("{a}/{b}")
   right = number("{c}/{d}")
   expect left.plus(right) == number("{a * d + c * b}/{b * d}")
+  expect left.minus(right) == number("{a * d - c * b}/{b * d}")
   expect left.times(right) == number("{a * c}/{b * d}")
   expect left.divided_by(right) == number("{a * d}/{b * c}")
   expect left.is_below(right) == (a * d < c * b)

@@ -23,6 +23,9 @@ pub fn Table.at(self, states: [Size]) -> read T {
   row.value
 }
 
+// The position of the row that was written on this line.
+pub fn Table.row_on(self, line: Int) -> Size? { @rows.find_where(row => row.line == line) }
+
 // `sizes` says how many states each column has.
 pub fn Table.flaw(self, sizes: [Size]) -> Flaw? {
   var is_used = List.filled(@rows.size, false)
