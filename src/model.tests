@@ -301,3 +301,108 @@ pub fn Model.source(self) -> Text {
 
   text
 }
+
+// A number that can move: a cost's amount, or else the chance of `outcome`. `owner` is the position
+// of the cost or the event.
+pub data Movable { line: Int, owner: Int, row: Int, outcome: Int? }
+
+pub fn Model.movables(self) -> List<Movable> {
+  lines = @source().lines().map(line => "{line.cut(':').0}")
+  var found = List<Movable>()
+  for owner, grid in @costs {
+    for row in 0..grid.rows.size {
+      line = row_line(lines, "cost fee {owner}", grid, row)
+      found.push(Movable { line, owner, row, outcome: none })
+    }
+  }
+
+  for owner, event in @events {
+    if event.is_choice { continue }
+
+    for row, written in event.grid.rows {
+      line = row_line(lines, "chance {owner}", event.grid, row)
+      for outcome, count in written.values {
+        if count < quarters { found.push(Movable { line, owner, row, outcome }) }
+      }
+    }
+  }
+
+  found
+}
+
+fn row_line(lines: [Text], heading: Str, grid: Grid, row: Int) -> Int {
+  above = lines.find_where(line => line == heading) else panic("the heading was written")
+  above + row + if grid.given.is_empty() { 2 } else { 3 }
+}
+
+// The worlds once a number has moved. Their weights total `weight`, for any one plan, and their
+// costs are counted in parts of `unit`.
+pub data Moved { worlds: List<World>, weight: Int, unit: Int }
+
+// Writes top/bottom in, and scales the rest so that all the numbers stay whole.
+pub fn Model.moved(self, movable: Movable, top: Int, bottom: Int) -> Moved {
+  var changed = copy self
+  outcome = movable.outcome else {
+    for edit grid in changed.costs { grid.cells = grid.cells.map(cell => [cell[0] * bottom]) }
+    for cell in @cells_won(@costs[movable.owner], movable.row) {
+      changed.costs[movable.owner].cells[cell] = [top * sixths]
+    }
+
+    return Moved { worlds: changed.possible_worlds(), weight: @scale(), unit: sixths * bottom }
+  }
+
+  grid = @events[movable.owner].grid
+  written = grid.rows[movable.row].values
+  others = quarters - written[outcome]
+  edit cells = changed.events[movable.owner].grid.cells
+  cells = cells.map(cell => cell.map(count => count * others * bottom))
+  for cell in @cells_won(grid, movable.row) {
+    cells[cell] = written.map(count => count * quarters * (bottom - top))
+    cells[cell][outcome] = top * quarters * others
+  }
+
+  Moved { worlds: changed.possible_worlds(), weight: @scale() * others * bottom, unit: sixths }
+}
+
+// The cells where a row is the first match.
+fn Model.cells_won(self, grid: Grid, row: Int) -> List<Int> {
+  taken = grid.rows[..row].flat_map(above => @cells_under(grid.given, above))
+  @cells_under(grid.given, grid.rows[row]).filter(cell => not taken.has(cell))
+}
+
+// The cheapest plan, in the lines that `--vary` writes.
+pub fn Model.plan(self, worlds: [World]) -> List<Text> {
+  order = @choices().flat_map(choice => @events[choice].news + [choice])
+  @plan_along(order, worlds.filter(world => world.is_offered))
+}
+
+fn Model.plan_along(self, order: [Int], worlds: [World]) -> List<Text> {
+  [id, ..] = order else return []
+  by_state = worlds.group_by(world => world.states[id])
+  var states = by_state.keys().sorted()
+  if @events[id].is_choice {
+    later = @choices().filter(choice => choice > id)
+    costs = Map.of(states, state => (state, @cheapest_by_groups(by_state[state], later)))
+    states.retain(state => costs[state] == costs.values().min())
+  }
+
+  under = states.map(state => @plan_along(order[1..], by_state[state]))
+  if not @events[id].is_choice and under.all(lines => lines == under[0]) { return under[0] }
+
+  var lines = List<Text>()
+  for at, state in states {
+    lines.push(
+      if not @events[id].is_choice {
+        "if {id}: s{state}"
+      } else if states.size > 1 {
+        "{id}: s{state} (tie)"
+      } else {
+        "{id}: s{state}"
+      }
+    )
+
+    lines += under[at].map(line => "  {line}")
+  }
+
+  lines
+}
