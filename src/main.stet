@@ -3,19 +3,37 @@
 import cli
 import io
 import system
+import ./dial { Refusal, Request }
 import ./drawing
 import ./fan
 import ./outline
 import ./reader
+import ./report
+import ./sweep
+import ./syntax { Mistake }
 
 // Unfolds a network of choices and chances into a decision tree, and finds the cheapest plan.
 data Options {
   network: cli.FileOrDash,  // the network to read, or - for standard input
   out: cli.File?,           // save to this file, and don't print
   text: Bool,               // write a text outline in place of the SVG
+  vary: Int?,               // move the number in this line's row, and report the cheapest plans
+  outcome: cli.AnyText?,    // in a chance's row, the outcome whose chance moves
+  from: Text?,              // where the number starts, which for a chance is 0 by default
+  to: Text?,                // where it ends, which for a chance is 1 by default
 }
+  where vary is not none or outcome is none, "--outcome needs --vary",
+    vary is not none or from is none, "--from needs --vary",
+    vary is not none or to is none, "--to needs --vary"
 
-Options is cli.Cli { network as "NETWORK", out as "-o --out" }
+Options is cli.Cli {
+  network as "NETWORK",
+  out as "-o --out",
+  vary as "--vary LINE",
+  outcome as "--outcome NAME",
+  from as "--from A",
+  to as "--to B"
+}
 
 fn report_error(exit_code: u8, message: Str) -> u8 {
   io.report(exit_code, "fans: {system.unquoted_line(message)}")
@@ -28,6 +46,17 @@ fn Options.would_overwrite(self, network: [u8]) -> Bool {
   found.kind == :file and 0 < found.size == network.size and io.read(output) == network
 }
 
+fn Options.render(self, source: Str) -> Text {
+  network = reader.read(source)
+  if @vary is some(line) {
+    request = Request { line, outcome: @outcome?.text(), from: @from, to: @to }
+    return report.write(sweep.vary(network, request))
+  }
+
+  solved = fan.unfold(network)
+  if @text { outline.write(solved) } else { drawing.draw(solved) }
+}
+
 fn main() -> u8 {
   options = cli.read<Options>("fans") catch e { return cli.report(e) }
   input = io.reader_or_stdin(options.network.path()).read_all() catch e {
@@ -38,11 +67,13 @@ fn main() -> u8 {
   would_overwrite = options.would_overwrite(input) catch e { return report_error(3, "{e}") }
   if would_overwrite { return report_error(2, "--out would overwrite the network") }
 
-  solved = fan.unfold(reader.read(source)) catch mistake {
-    return report_error(1, "line {mistake.line}: {mistake.message}")
+  output = options.render(source) catch e {
+    return match e {
+      Mistake(mistake) => report_error(1, "line {mistake.line}: {mistake.message}")
+      Refusal(refusal) => report_error(2, refusal.message)
+    }
   }
 
-  output = if options.text { outline.write(solved) } else { drawing.draw(solved) }
   io.save_or_print(options.out?.path(), add => add(output)) catch e {
     return report_error(3, "{e}")
   }

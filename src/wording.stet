@@ -1,6 +1,7 @@
 // The words and numbers that the picture and the outline have in common.
 import big { Integer }
 import ./fan { Fan }
+import ./fraction { Fraction }
 import ./tree { Node, NodeId }
 
 spec fn shown(node: Node, places: Int) -> Int { node.cost.value().rounded(places) }
@@ -91,9 +92,16 @@ fn has_false_tie(node: Node, nodes: [Node], places: Size) -> Bool {
 }
 
 pub fn verdict(solved: Fan, places: Size) -> Text {
-  cost = solved.tree.nodes[solved.root].cost
-  var text = cost.decimal(places)
-  if text.starts_with("≈") { text = "{cost} {text}" }
-  if solved.unit is some(unit) { text += " ({unit})" }
-  "Lowest expected cost: {text}"
+  cost = exactly(solved.tree.nodes[solved.root].cost, places)
+  with_unit("Lowest expected cost: {cost}", solved.unit)
+}
+
+// A decimal if these places hold the number, or else its fraction and then the rounded decimal.
+pub fn exactly(number: Fraction, places: Size) -> Text {
+  decimal = number.decimal(places)
+  if decimal.starts_with("≈") { "{number} {decimal}" } else { decimal }
+}
+
+pub fn with_unit(text: Str, unit: Text?) -> Text {
+  if unit is some(name) { "{text} ({name})" } else { text }
 }
