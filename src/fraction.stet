@@ -171,6 +171,10 @@ pub fn Fraction.rounded(self, places: Size) -> Integer {
     else panic("a denominator isn't zero")
 }
 
+pub fn Fraction.nearest_whole(self) -> Fraction {
+  Fraction { numerator: @rounded(0), denominator: Integer.from_int(1) }
+}
+
 pub fn Fraction.rounds_like(self, other: Fraction, places: Size) -> Bool {
   claim result == (@value().rounded(places) == other.value().rounded(places))
 

@@ -1,0 +1,83 @@
+// Where numbers and labels go along one side of a chart. Numbers stay exact until they're pixels,
+// so a span can be of any size.
+import ./fraction { Fraction }
+
+// Ticks are at the multiples of `step`, which `places` decimal places hold exactly.
+pub type Axis {
+  pub readonly low: Fraction,
+  pub readonly high: Fraction,
+  step: Fraction,
+  places: Size,
+}
+
+pub data Tick { number: Fraction, label: Text }
+
+// The step is the smallest of 1, 2 or 5 times a power of ten that leaves at most ten steps.
+pub fn Axis.new(low: Fraction, high: Fraction) -> Axis {
+  require low.is_below(high)
+
+  ten = fraction.whole(10)
+  least = high.minus(low).divided_by(ten)
+  var power = fraction.whole(1), places: Size = 0
+  while least.is_below(power) {
+    power = power.divided_by(ten)
+    places += 1
+  }
+
+  loop {
+    for factor in [1, 2, 5] {
+      step = power.times(fraction.whole(factor))
+      if not step.is_below(least) { return Axis { low, high, step, places } }
+    }
+
+    power = power.times(ten)
+  }
+}
+
+pub fn Axis.has(self, number: Fraction) -> Bool {
+  not number.is_below(@low) and not @high.is_below(number)
+}
+
+pub fn Axis.ticks(self) -> List<Tick> {
+  var ticks = List<Tick>(), number = @low.divided_by(@step).nearest_whole().times(@step)
+  while not @high.is_below(number) {
+    if @has(number) { ticks.push(Tick { number, label: number.decimal(@places) }) }
+    number = number.plus(@step)
+  }
+
+  ticks
+}
+
+// How many pixels from the low end a number is, on an axis of this length.
+pub fn Axis.pixel(self, number: Fraction, length: Int) -> Int {
+  require @has(number)
+
+  share = number.minus(@low).divided_by(@high.minus(@low))
+  share.times(fraction.whole(length)).rounded(0).to_int() else panic("it's within the length")
+}
+
+// A label that would like its middle to be at `wanted`. Its size includes the space around it.
+pub data Label { wanted: Int, size: Size }
+
+// Keeps labels in order within `length`, and moves crowded ones apart. Returns where each begins.
+pub fn spread(labels: [Label], length: Int) -> List<Int> {
+  require labels.sum(label => label.size) <= length
+
+  // A label's shift is how far it is from where it'd be if they were all packed at the start. They
+  // stay apart as long as the shifts never fall.
+  var packed = List<Int>(), shifts = List<Int>(), used = 0
+  for label in labels {
+    packed.push(used)
+    shifts.push(label.wanted - label.size / 2 - used)
+    used += label.size
+  }
+
+  // Going halfway between pushing a crowd forward and pushing it back keeps it centered.
+  var forward = copy shifts, back = copy shifts
+  for at in 1..labels.size { forward[at] = max(forward[at], forward[at - 1]) }
+  for at in reverse 1..labels.size { back[at - 1] = min(back[at - 1], back[at]) }
+  List.filled_by(
+    labels.size,
+    at => packed[at] + ((forward[at] + back[at]) / 2).clamp(0, length - used),
+  )
+}
