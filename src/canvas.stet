@@ -24,6 +24,7 @@ pub table Font | size: Int | weight: Int | color: Literal {
   note         | 11        | 400         | "#5b6875"
   reversed     | 11        | 700         | "#8331a7"
   tie          | 11        | 700         | "#a85a00"
+  tag          | 13        | 700         | "#ffffff"
 }
 
 pub table Shape | radius: Int | fill: Literal {
@@ -87,9 +88,43 @@ pub fn Canvas.strike(edit self, at: Point) {
   @marks.push("<path d='{path}' stroke='#b3362c' stroke-width='1.3'/>\n")
 }
 
-// `start` is the left end of the baseline.
-pub fn Canvas.text(edit self, font: Font, start: Point, text: Str) {
-  @marks.push(text_element(font, start, "start", text))
+pub data Stroke { color: Literal, width: F64, dashes: Literal = "none" }
+
+// Joins the points with straight lines, over all that's been drawn so far.
+pub fn Canvas.rule(edit self, stroke: Stroke, points: [Point]) {
+  course = points.map(point => "{point.x},{point.y}").join(" ")
+  @marks.push(
+    "<polyline points='{course}' fill='none' stroke='{stroke.color}' stroke-width='{stroke.width}' stroke-dasharray='{stroke.dashes}' stroke-linecap='round'/>\n"
+  )
+}
+
+pub fn Canvas.ring(edit self, stroke: Stroke, center: Point, radius: Int) {
+  @marks.push(
+    "<circle cx='{center.x}' cy='{center.y}' r='{radius}' fill='none' stroke='{stroke.color}' stroke-width='{stroke.width}'/>\n"
+  )
+}
+
+// `at` is the start of the baseline, or its "middle" or "end" if `anchor` says so.
+pub fn Canvas.text(edit self, font: Font, at: Point, text: Str, anchor: Literal = "start") {
+  @marks.push(text_element(font, at, anchor, text))
+}
+
+// Writes from bottom to top, around the middle of the baseline.
+pub fn Canvas.upward_text(edit self, font: Font, middle: Point, text: Str) {
+  element = text_element(font, middle, "middle", text)
+  @marks.push("<g transform='rotate(-90 {middle.x} {middle.y})'>{element}</g>\n")
+}
+
+pub fn tag_width(label: Str) -> Int { max(box_height, Font.tag.measure(label) + 8) }
+
+// A short label in white, on a round patch of color.
+pub fn Canvas.tag(edit self, color: Literal, center: Point, label: Str) {
+  width = tag_width(label)
+  @marks.push(
+    "<rect x='{center.x - width / 2}' y='{center.y - box_height / 2}' width='{width}' height='{box_height}' rx='{box_height / 2}' fill='{color}'/>\n"
+  )
+
+  @text(:tag, Point { ..center, y: center.y + 5 }, label, "middle")
 }
 
 fn text_element(font: Font, at: Point, anchor: Literal, text: Str) -> Html {
