@@ -59,25 +59,36 @@ pub fn Axis.pixel(self, number: Fraction, length: Int) -> Int {
 // A label that would like its middle to be at `wanted`. Its size includes the space around it.
 pub data Label { wanted: Int, size: Size }
 
+// Labels that touch, and so move together. A label's shift is how far it is from where it'd be if
+// they were all packed at the start, and `total` adds up the shifts that these would like.
+data Crowd { count: Int, total: Int } where count > 0
+
+fn Crowd.shift(self) -> Int { @total / @count }
+
 // Keeps labels in order within `length`, and moves crowded ones apart. Returns where each begins.
 pub fn spread(labels: [Label], length: Int) -> List<Int> {
-  require labels.sum(label => label.size) <= length
+  spare = length - labels.sum(label => label.size)
+  if spare < 0 { panic("the chart grows to fit its labels") }
 
-  // A label's shift is how far it is from where it'd be if they were all packed at the start. They
-  // stay apart as long as the shifts never fall.
-  var packed = List<Int>(), shifts = List<Int>(), used = 0
+  var crowds = List<Crowd>(), packed = 0
   for label in labels {
-    packed.push(used)
-    shifts.push(label.wanted - label.size / 2 - used)
-    used += label.size
+    var crowd = Crowd { count: 1, total: label.wanted - label.size / 2 - packed }
+    while crowds.last() is some(before) and before.shift() > crowd.shift() {
+      crowd = Crowd { count: before.count + crowd.count, total: before.total + crowd.total }
+      _ = crowds.pop()
+    }
+
+    crowds.push(crowd)
+    packed += label.size
   }
 
-  // Going halfway between pushing a crowd forward and pushing it back keeps it centered.
-  var forward = copy shifts, back = copy shifts
-  for at in 1..labels.size { forward[at] = max(forward[at], forward[at - 1]) }
-  for at in reverse 1..labels.size { back[at - 1] = min(back[at - 1], back[at]) }
-  List.filled_by(
-    labels.size,
-    at => packed[at] + ((forward[at] + back[at]) / 2).clamp(0, length - used),
-  )
+  shifts = crowds.flat_map(crowd => List.filled(crowd.count, crowd.shift().clamp(0, spare)))
+  var starts = List<Int>()
+  packed = 0
+  for at, label in labels {
+    starts.push(packed + shifts[at])
+    packed += label.size
+  }
+
+  starts
 }

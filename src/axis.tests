@@ -28,5 +28,6 @@ test "a label only moves when it's crowded, and a crowd stays centered" {
   expect starts([]) == []
   expect starts([20, 50, 60]) == [15, 45, 55]
   expect starts([10, 50, 50, 50]) == [5, 35, 45, 55]
+  expect starts([15, 50, 50, 50, 50, 50, 85]) == [10, 25, 35, 45, 55, 65, 80]
   expect starts([0, 0, 100, 100]) == [0, 10, 80, 90]
 }

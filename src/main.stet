@@ -3,6 +3,7 @@
 import cli
 import io
 import system
+import ./chart
 import ./dial { Refusal, Request }
 import ./drawing
 import ./fan
@@ -50,7 +51,8 @@ fn Options.render(self, source: Str) -> Text {
   network = reader.read(source)
   if @vary is some(line) {
     request = Request { line, outcome: @outcome?.text(), from: @from, to: @to }
-    return report.write(sweep.vary(network, request))
+    swept = sweep.vary(network, request)
+    return if @text { report.write(swept) } else { chart.draw(swept) }
   }
 
   solved = fan.unfold(network)

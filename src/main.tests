@@ -322,3 +322,15 @@ test "an outcome may begin with a dash, and a small number keeps its fraction" w
       """,
   )
 }
+
+test "the chart is printed or saved, but never over the network" with scenarios {
+  request = Request { line: 4, from: "-1", to: "50" }
+  picture = chart.draw(sweep.vary(reader.read(road), request))
+  options = "--vary 4 --from -1 --to 50"
+  with_tool(() => {
+    expect run_command("- {options}", input: road) == CommandResult { stdout: picture }
+    expect run_command("road {options} -o saved") == CommandResult {}
+    expect read_file("saved") == picture
+    expect run_command("road {options} -o road") == refused(2, "--out would overwrite the network")
+  })
+}

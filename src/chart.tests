@@ -1,0 +1,174 @@
+import ./dial { Request }
+import ./model { Length }
+import ./reader
+import ./sheet { SeenLabel, SeenLine, Sheet, Spot }
+
+const pit: Str = embed "../examples/pit.txt"
+
+fn swept_from(source: Str, request: Request) -> Sweep { sweep.vary(reader.read(source), request) }
+
+fn float(number: Fraction) -> F64 {
+  text = "{number}"
+  (top, bottom) = text.cut('/')
+  (top.to_float() else panic("it's a number"))
+    / ((bottom else "1").to_float() else panic("it's a number"))
+}
+
+// Turns numbers into pixels, going by an axis's first and last ticks.
+data Ruler { first: F64, first_pixel: F64, pixels_each: F64 }
+
+fn ruler(ticks: [SeenLabel], pixel: fn(SeenLabel) -> Int) -> Ruler {
+  numbers = ticks.map(tick => tick.text.to_float() else panic("a tick is a number"))
+  length = F64(pixel(ticks[ticks.size - 1]) - pixel(ticks[0]))
+  Ruler {
+    first: numbers[0],
+    first_pixel: F64(pixel(ticks[0])),
+    pixels_each: length / (numbers[ticks.size - 1] - numbers[0]),
+  }
+}
+
+// The ticks and the spot are each rounded to a pixel.
+fn Ruler.shows(self, number: Fraction, pixel: Int) -> Bool {
+  (@first_pixel + (float(number) - @first) * @pixels_each - F64(pixel)).abs() < 1.6
+}
+
+// `corners` are the top left, bottom left and bottom right of the axes.
+data Plot { seen: Sheet, corners: List<Spot>, across: Ruler, up: Ruler }
+
+fn look_at(swept: Sweep) -> Plot {
+  seen = sheet.read(draw(swept))
+  corners = (seen.lines.first_where(line => line.points.size == 3) else panic("it has axes")).points
+  ticks =
+    seen.labels.filter(label => label.color == "#5b6875" and label.text.to_float() is not none)
+  across = ruler(ticks.filter(tick => tick.top > corners[1].y), tick => tick.middle().x)
+  up = ruler(ticks.filter(tick => tick.top <= corners[1].y), tick => tick.bottom - 7)
+  Plot { seen, corners, across, up }
+}
+
+fn Plot.shows(self, spot: Spot, range: Range, number: Fraction) -> Bool {
+  @across.shows(number, spot.x) and @up.shows(range.cost.at(number), spot.y)
+}
+
+fn Plot.is_on_edge(self, spot: Spot) -> Bool {
+  (left, top, right, bottom) = (@corners[0].x, @corners[0].y, @corners[2].x, @corners[2].y)
+  left <= spot.x <= right
+    and top <= spot.y <= bottom
+    and (spot.x == left or spot.x == right or spot.y == top)
+}
+
+fn is_along(spot: Spot, line: SeenLine) -> Bool {
+  (from, to) = (line.points[0], line.points[1])
+  (run, rise) = (to.x - from.x, to.y - from.y)
+  off = (run * (spot.y - from.y) - rise * (spot.x - from.x)).abs()
+  from.x <= spot.x <= to.x and off <= 2 * (run * run + rise * rise).isqrt()
+}
+
+// Where the lines from a tag lead.
+fn Plot.targets(self, tag: SeenLabel) -> List<Spot> {
+  @seen.lines.filter_map(line => {
+    start = line.points[0]
+    touches = tag.left <= start.x <= tag.right and tag.top <= start.y <= tag.bottom
+    if touches and line.is_dashed and line.color == tag.color { line.points[1] } else { none }
+  })
+}
+
+fn expect_true_chart(swept: Sweep) {
+  plot = look_at(swept)
+  expect plot.seen.clashes() == []
+  expect plot.across.shows(swept.dial.from, plot.corners[1].x)
+  expect plot.across.shows(swept.dial.to, plot.corners[2].x)
+
+  thick = plot.seen.lines.filter(line => line.width > 3.0)
+  gray = plot.seen.lines.filter(line => line.color == "#a3adb8")
+  expect thick.size == swept.ranges.size and gray.size == swept.ranges.size
+  for at, range in swept.ranges {
+    tags = plot.seen.labels.filter(label => label.is_tag and label.text == "{at + 1}")
+    expect tags.all(tag => tag.color == tags[0].color)
+    own = thick.first_where(line => {
+      line.color == tags[0].color
+        and plot.shows(line.points[0], range, range.from)
+        and plot.shows(line.points[1], range, range.to)
+    }) else panic("a plan has a thick line over its range, in its tags' color")
+
+    expect gray[at].points.all(end => plot.is_on_edge(end))
+    expect own.points.all(end => is_along(end, gray[at]))
+
+    targets = tags.flat_map(tag => plot.targets(tag))
+    expect targets.size == 2 and targets.has(gray[at].points[1])
+    expect targets.any(target => is_along(target, own))
+    expect at == 0 or plot.seen.rings.any(ring => plot.shows(ring, range, range.from))
+  }
+
+  written = swept.dial.written
+  holding = swept.ranges.filter(
+    range => not written.is_below(range.from) and not range.to.is_below(written)
+  )
+  expect plot.seen.rings.size == swept.ranges.size - 1 + min(holding.size, 1)
+  expect plot.seen.labels.count(label => label.text.starts_with("written as"))
+    == min(holding.size, 1)
+  expect holding.all(range => plot.seen.rings.any(ring => plot.shows(ring, range, written)))
+}
+
+test "any number's chart has its lines, tags and marks in the right places" (
+  seed: u64,
+  length: Length,
+  pick: u16,
+) {
+  generated = model.generate(seed, length)
+  movables = generated.movables()
+  movable = movables[Int(pick) % movables.size]
+  request = if movable.outcome is some(state) {
+    Request { line: movable.line, outcome: "s{state}" }
+  } else {
+    Request { line: movable.line, from: "-7/3", to: "2" }
+  }
+
+  expect_true_chart(swept_from(generated.source(), request))
+}
+
+test "the chart names its axes, its flips and the number as written" {
+  swept = swept_from(pit, Request { line: 29, from: "-10", to: "200" })
+  expect_true_chart(swept)
+
+  seen = look_at(swept).seen
+  expect seen.label("Is the road safe?").top < seen.label("written as 40").top
+  expect seen.label("≈20.6897").right
+    < seen.label("written as 40").left
+    < seen.label("≈127.2727").left
+  expect seen.label("Expected cost (thousands of dollars)").right
+    < seen.label("cost consequences, on line 29 (thousands of dollars)").left
+}
+
+test "the number as written is marked at either end, but not beyond" {
+  (from, to) = each(("1/4", "1"), ("0", "1/4"), ("0.2501", "1"), ("0", "0.2499"))
+  expect_true_chart(swept_from(pit, Request { line: 7, outcome: "weak", from, to }))
+}
+
+// The flips are `apart` from each other, and the first is that far above `first`.
+fn many_ways(count: Int, first: Str, apart: Str) -> Sweep {
+  ways = List.filled_by(count, way => "way {way}")
+  var source = "chance slide: yes, no\n  1/2 yes, 1/2 no\nchoice road: {ways.join(", ")}\n"
+  source += "cost harm\n  given road, slide\n"
+  var flip = fraction.parse(first) else panic("it's a number"), base = fraction.whole(0)
+  for at, way in ways {
+    source += "  {way}, no: {base}\n  {way}, yes: {base.plus(fraction.whole(count / 2 - at))}\n"
+    flip = flip.plus(fraction.parse(apart) else panic("it's a number"))
+    base = base.plus(flip)
+  }
+
+  swept_from(source, Request { line: 2, outcome: "yes" })
+}
+
+test "no labels overlap with many plans whose flips are almost together" {
+  count = each(10, 40)
+  swept = many_ways(count, each("0", "1/2", "0.9999"), each("1/1000000", "1/7{"0".repeat(20)}"))
+  expect swept.ranges.size == count
+  expect_true_chart(swept)
+}
+
+test "ten plans have ten colors, and no two flips look alike" {
+  labels = look_at(many_ways(10, "1/3", "1/1000000")).seen.labels
+  expect Set.of(labels.filter(label => label.is_tag).map(tag => tag.color)).size == 10
+  expect Set.of(labels.map(label => label.text).filter(text => text.starts_with("≈0.3333"))).size
+    == 9
+}
