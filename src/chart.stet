@@ -8,10 +8,12 @@ import ./fraction { Fraction }
 import ./frame { Frame, Scale }
 import ./linear { Linear }
 import ./report
+import ./roster { color_of }
 import ./sweep { Range, Sweep }
 import ./wording
 
 const margin = 24
+const roster_top = 90
 const frame_top = 142
 const least_width = 560
 const least_height = 420
@@ -19,16 +21,11 @@ const gap = 8
 const tag_height = canvas.box_height + 4
 const leader_length = 32
 
+const key = "A plan is thick where it's cheapest, and gray elsewhere. Dashed lines mark the flips."
+
 const elsewhere = Stroke { color: "#a3adb8", width: 1.2 }
 const flip_stroke = Stroke { color: "#5b6875", width: 1.0, dashes: "4 4" }
 const written_stroke = Stroke { color: "#17232f", width: 1.4 }
-
-const colors: List<Literal> = [
-  "#1660a8", "#d06a00", "#1e8449", "#c0262d", "#7b3fb5",
-  "#0b8a94", "#8a5424", "#d1388f", "#76800c", "#23286b",
-]
-
-fn color_of(plan: Size) -> Literal { colors[plan % colors.size] }
 
 // What's labeled above the chart: a flip, the number as written, or a plan whose line leaves there.
 type Meaning = flip | written | plan(Size)
@@ -62,9 +59,13 @@ pub fn draw(swept: Sweep) -> Text {
   chart.tag_ranges()
   chart.tag_right_ends()
 
+  bottom = corner.y + margin
+  chart.sheet.text(:note, Point { x: area.corner.x, y: bottom }, key)
+
   right = max(corner.x, area.right() + leader_length + tag_room(swept))
+  end = roster.draw(edit chart.sheet, swept, Point { x: right + margin, y: roster_top }, bottom)
   titles_right = margin + max(Font.title.measure(title), Font.verdict.measure(varying))
-  chart.sheet.svg(title, max(right, titles_right) + margin, corner.y + margin)
+  chart.sheet.svg(title, max(end.x, titles_right) + margin, max(end.y, bottom) + margin)
 }
 
 fn tag_room(swept: Sweep) -> Size { canvas.tag_width("{swept.ranges.size}") + gap }

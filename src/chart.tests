@@ -72,9 +72,33 @@ fn Plot.targets(self, tag: SeenLabel) -> List<Spot> {
   })
 }
 
+// Writes out the list of plans. A tag begins each, and is followed by two rows of heading.
+fn listed_plans(seen: Sheet) -> Text {
+  first =
+    seen.labels.find_where(label => label.text.starts_with("Plan 1,")) else panic("it has a list")
+  labels = seen.labels[first - 1..]
+  var text = "", tag = 0
+  for at, label in labels {
+    if label.is_tag { tag = at }
+
+    if at == tag + 1 {
+      expect label.text.starts_with("Plan {labels[tag].text},")
+      expect labels[tag].top < label.middle().y < labels[tag].bottom
+      text += "\n{label.text} "
+    } else if at > tag {
+      expect label.top >= labels[at - 1].bottom
+      depth = (label.left - labels[tag + 1].left) / 16
+      text += "{"  ".repeat(if at == tag + 2 { 0 } else { depth + 1 })}{label.text}\n"
+    }
+  }
+
+  text
+}
+
 fn expect_true_chart(swept: Sweep) {
   plot = look_at(swept)
   expect plot.seen.clashes() == []
+  expect listed_plans(plot.seen) == "\n{report.write(swept).cut_text("\n\n").1 else ""}"
   expect plot.across.shows(swept.dial.from, plot.corners[1].x)
   expect plot.across.shows(swept.dial.to, plot.corners[2].x)
 
@@ -83,7 +107,7 @@ fn expect_true_chart(swept: Sweep) {
   expect thick.size == swept.ranges.size and gray.size == swept.ranges.size
   for at, range in swept.ranges {
     tags = plot.seen.labels.filter(label => label.is_tag and label.text == "{at + 1}")
-    expect tags.all(tag => tag.color == tags[0].color)
+    expect tags.size == 3 and tags.all(tag => tag.color == tags[0].color)
     own = thick.first_where(line => {
       line.color == tags[0].color
         and plot.shows(line.points[0], range, range.from)
@@ -171,4 +195,30 @@ test "ten plans have ten colors, and no two flips look alike" {
   expect Set.of(labels.filter(label => label.is_tag).map(tag => tag.color)).size == 10
   expect Set.of(labels.map(label => label.text).filter(text => text.starts_with("≈0.3333"))).size
     == 9
+}
+
+test "long plans go in columns, so that the picture keeps a slide's shape" {
+  var source = "chance slab: weak, strong\n  1/4 weak, 3/4 strong\n"
+  for pit_number in 1..=3 {
+    source += "chance pit {pit_number}: fails, holds\n  given slab\n  strong: 0.1 fails, 0.9 holds\n"
+    source += "  weak: 0.{5 + pit_number} fails, 0.{5 - pit_number} holds\n"
+  }
+
+  source += "choice road: closed, open\n  knows pit 1, pit 2, pit 3\n"
+  source += "cost harm\n  given road, slab\n  closed, *: 40\n  open, weak: 400\n  open, strong: 0\n"
+  swept = swept_from(source, Request { line: 2, outcome: "weak" })
+  expect swept.ranges.size == 9
+  expect_true_chart(swept)
+
+  seen = look_at(swept).seen
+  expect seen.height < seen.width < 2 * seen.height
+}
+
+test "long names make room for themselves" {
+  long = "a very long name ".repeat(12)
+  name = each("Is the road safe?", "thousands of dollars", "slab", "carry on")
+  expect_true_chart(swept_from(pit.replace(name, long.trim()), Request {
+    line: 7,
+    outcome: "weak",
+  }))
 }
