@@ -14,9 +14,8 @@ import ./wording
 
 const margin = 24
 const roster_top = 90
-const frame_top = 142
+const marks_bottom = 110
 const least_width = 560
-const least_height = 420
 const gap = 8
 const tag_height = canvas.box_height + 4
 const leader_length = 32
@@ -44,8 +43,11 @@ pub fn draw(swept: Sweep) -> Text {
   marks = find_marks(swept, across.axis, up.axis)
   count = swept.ranges.size
   width = max(least_width, max(marks.sum(mark => mark.size()), count * tag_room(swept)))
-  height = max(least_height, count * tag_height)
-  area = Frame(across, up, Point { x: margin, y: frame_top }, width, height)
+  height = max(width * 3 / 4, count * tag_height)
+
+  // Crowded marks are pushed far aside, and their lines need more height to be told apart.
+  top = marks_bottom + max(leader_length, 6 * marks.size)
+  area = Frame(across, up, Point { x: margin, y: top }, width, height)
 
   var chart = Chart { swept, area, sheet: Canvas() }
   title = swept.title else "Cheapest plans"
@@ -145,7 +147,7 @@ fn Chart.draw_marks(edit self, marks: [Mark]) {
   labels = marks.map(mark => Label { wanted: @area.x(mark.number) - left, size: mark.size() })
   for at, start in axis.spread(labels, @area.width) {
     mark = marks[at]
-    end = Point { x: left + start + mark.size() / 2, y: top - leader_length }
+    end = Point { x: left + start + mark.size() / 2, y: marks_bottom }
     if mark.meaning is :plan(plan) {
       center = Point { ..end, y: end.y - canvas.box_height / 2 }
       @tag(plan, center, end, Point { x: @area.x(mark.number), y: top })
