@@ -67,11 +67,17 @@ fn Crowd.shift(self) -> Int { @total / @count }
 
 // Keeps labels in order within `length`, and moves crowded ones apart. Returns where each begins.
 pub fn spread(labels: [Label], length: Int) -> List<Int> {
+  claim result.size == labels.size
+  claim every at, label in labels { 0 <= result[at] and result[at] + label.size <= length }
+  claim every at in 1..labels.size { result[at - 1] + labels[at - 1].size <= result[at] }
+
   spare = length - labels.sum(label => label.size)
   if spare < 0 { panic("the chart grows to fit its labels") }
 
   var crowds = List<Crowd>(), packed = 0
   for label in labels {
+    invariant every at in 1..crowds.size { crowds[at - 1].shift() <= crowds[at].shift() }
+
     var crowd = Crowd { count: 1, total: label.wanted - label.size / 2 - packed }
     while crowds.last() is some(before) and before.shift() > crowd.shift() {
       crowd = Crowd { count: before.count + crowd.count, total: before.total + crowd.total }
@@ -82,10 +88,20 @@ pub fn spread(labels: [Label], length: Int) -> List<Int> {
     packed += label.size
   }
 
-  shifts = crowds.flat_map(crowd => List.filled(crowd.count, crowd.shift().clamp(0, spare)))
+  var shifts = List<Int>()
+  for at, crowd in crowds {
+    invariant shifts.is_sorted() and shifts.all(shift => 0 <= shift <= spare)
+    invariant every shift in shifts { at > 0 and shift <= crowds[at - 1].shift().clamp(0, spare) }
+
+    shifts.grow_by(crowd.count, crowd.shift().clamp(0, spare))
+  }
+
   var starts = List<Int>()
   packed = 0
   for at, label in labels {
+    invariant packed == labels[..at].sum(passed => passed.size) and starts.size == at
+    invariant at == 0 or starts[at - 1] + labels[at - 1].size == packed + shifts[at - 1]
+
     starts.push(packed + shifts[at])
     packed += label.size
   }
