@@ -57,10 +57,54 @@ A network named `-` is read from standard input. The exit code is 1 for a mistak
 It's meant for small networks, as it walks every possible path. Four million take about 15 seconds
 if most of the tree is shared. Half a million with little to share take 2 to 4 GB of memory.
 
+## Moving one number
+
+How likely must a weak slab be before we close? `--vary LINE` moves one number in that line's row,
+from `--from A` to `--to B`, and finds exactly where the cheapest plan flips. Line 7 of
+examples/pit.txt is `1/4 weak, 3/4 strong`.
+
+    out/fans examples/pit.txt --vary 7 --outcome weak --text
+
+    Is the road safe?
+    Varying line 7, chance slab: weak, written as 0.25
+
+    Plan 1, from 0 to 3/44 ≈0.0682, costs 0 to 150/11 ≈13.6364 (thousands of dollars)
+      first move: carry on
+        road: open
+
+    Plan 2, from 3/44 ≈0.0682 to 31/68 ≈0.4559, costs 150/11 ≈13.6364 to 40 (thousands of dollars)
+      first move: dig a pit
+        if test pit: fails
+          road: closed
+        if test pit: holds
+          road: open
+
+    Plan 3, from 31/68 ≈0.4559 to 1, costs 40 to 40 (thousands of dollars)
+      first move: close now
+        road: closed
+
+Without `--text` it draws a chart, with each plan's line thick and in color where it's cheapest, the
+flips and the written number marked, and the plans listed beside it. This one moves a closure's cost:
+
+    out/fans examples/pit.txt --vary 29 --from -10 --to 200 -o out/closure.svg
+
+- A and B are written as the network's numbers are, and A has to be below B.
+- In a cost's row the amount moves. A and B are required, and may be negative.
+- In a chance's row, `--outcome NAME` says whose chance moves. The row may leave it out, but it can't
+  be certain. The other outcomes share the rest in their written proportions. A and B are from 0 to
+  1, which are also their defaults.
+- A row with `*` moves wherever it's the first match.
+- A plan says what to do strictly inside its range, as far as the last choice. Tied options each get
+  a line, and an observation that changes nothing isn't mentioned. A plan that's cheapest at only
+  one number gets no range.
+
+It takes about three times as long as the tree. Every plan is written out in full, so many
+observations make a lot of output: ten different pits give a thousand plans and 35 MB of text.
+
 ## What's proved and what's tested
 
 The proofs start from the network as it was read, and end at the solved tree and the rounding of its
-costs. They hold for every network that's accepted.
+costs, or with `--vary` at the ranges and their plans. They hold for every network that's accepted.
 
 Proved:
 - No two costs have the same name.
@@ -69,7 +113,7 @@ Proved:
   options.
 - On every route through the tree, a choice knows each fork before it, and none after it. A choice's
   fork is always a choice, and a chance's is always a chance.
-- Adding, multiplying, dividing and comparing fractions is exact.
+- Adding, subtracting, multiplying, dividing and comparing fractions is exact.
 - At every chance fork, the chances are all above zero, total exactly one, and are in proportion to
   the weights that were worked out for its branches. The fork costs the sum of each branch's chance
   times its cost.
@@ -81,10 +125,18 @@ Proved:
 - The count of decimal places that's picked for costs is the fewest, two or more, at which no two
   different endings round alike, and no option that isn't cheapest rounds like its choice. Rounding
   goes to the nearest, and a half to even.
+- With `--vary`, the ranges run from A to B with no gap or overlap, and none is empty. Neighbors have
+  different plans, and no plan is stored twice.
+- In a range's plan, a choice knows every observation and choice that it goes under.
+- Given the straight lines that a choice's options cost along, those that are marked for a stretch
+  cost the least at every number in it, ends included. Between its ends, the others cost more.
+  Working out those lines, and making plans from the marks, is only tested.
+- Spreading a row of the chart's labels leaves them in order, apart and within the row, going by the
+  sizes that it's given.
 
 Checked on every run: cancelling a fraction leaves no remainder, every choice has a cheapest option,
 the options at a choice all leave the same chance of what was observed before it, and no path that
-can't happen is walked.
+can't happen is walked for the tree. With `--vary`, each row of labels has room for them all.
 
 Only tested:
 - That the tree has the right root, forks, branches, weights and endings for its network, and so that
@@ -102,3 +154,10 @@ Only tested:
 - The outline and the picture. Tests read both back and compare them with the tree. They follow each
   line of the SVG to the node that it reaches, and see that its chances total one, that just the
   cheapest options are thick, and that just the cheapest plan is in color.
+- With `--vary`, that each range's plan costs exactly the lowest expected cost, ends included, and has
+  the right lines, which differ from its neighbors'. A model writes numbers into the same random
+  networks, at the ends of each range and inside it, solves them and follows the plan's lines.
+- Which number moves, how the other outcomes share the rest, and refusing a wrong option.
+- The text and the chart of `--vary`. Tests read the chart back by its ticks, and see that its lines,
+  marks and plan numbers are in the right places, that its list has the text's words, and that no
+  labels overlap, with up to 40 plans. A label's width is a generous guess for Helvetica.
