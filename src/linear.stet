@@ -37,7 +37,6 @@ pub fn Linear.at(self, number: Fraction) -> Fraction {
   proof {
     start = @at_zero.value()
     ratio.add_equals(start, rise.value(), start, @slope.value().times(number.value()))
-    ratio.equals_carries(cost.value(), start.plus(rise.value()), @value_at(number.value()))
   }
 
   cost
@@ -47,12 +46,6 @@ fn Linear.is_below(self, other: Linear, number: Fraction) -> Bool {
   claim result == not other.is_at_most(self, number.value())
 
   (own, others) = (@at(number), other.at(number))
-  proof ratio.same_order(
-    others.value(),
-    own.value(),
-    other.value_at(number.value()),
-    @value_at(number.value()),
-  )
   own.is_below(others)
 }
 
@@ -106,7 +99,6 @@ pub fn lead(costs: [Linear], from: Fraction, limit: Fraction) -> Lead {
 
   var to = limit
   for at, cost in costs {
-    invariant not to.is_at_most(from) and to.is_at_most(limit)
     invariant every passed in costs[..at] { best.is_at_most(passed, to.value()) }
 
     if cost.is_below(best, to) {
@@ -178,44 +170,32 @@ spec fn adds_signs(total: Int, a: Int, b: Int) -> Bool {
   true
 }
 
+// A margin at one number is the margin at another, plus the trend between them.
 proof fn margin_moves(start: Int, slope: Int, from: Ratio, to: Ratio) {
   spec before = start * from.bottom + slope * from.top
   spec after = start * to.bottom + slope * to.top
   spec trend = if from.equals(to) { 0 } else if from.is_at_most(to) { slope } else { -slope }
   claim adds_signs(after, before, trend)
-
-  prove after * from.bottom == before * to.bottom + slope * excess(from, to)
 }
 
+// Two lines meet once the rate at which they're closing has used up the gap between them.
 proof fn meets(a: Linear, b: Linear, gap: Ratio, closing: Ratio, number: Ratio) {
   require gap.plus(a.at_zero.value()).equals(b.at_zero.value())
   require closing.plus(b.slope.value()).equals(a.slope.value()), number.times(closing).equals(gap)
   claim a.value_at(number).equals(b.value_at(number))
 
   (start, rise) = (a.at_zero.value(), b.slope.value().times(number))
-  ratio.add_scaled(closing, b.slope.value(), number, gap, rise)
-  ratio.times_equals(closing.plus(b.slope.value()), a.slope.value(), number)
   ratio.equals_carries(
     a.slope.value().times(number),
     closing.plus(b.slope.value()).times(number),
     gap.plus(rise),
   )
-  ratio.add_equals(start, a.slope.value().times(number), start, gap.plus(rise))
-  ratio.add_equals(gap.plus(start), rise, b.at_zero.value(), rise)
-  prove start.plus(gap.plus(rise)) == gap.plus(start).plus(rise)
   ratio.equals_carries(a.value_at(number), gap.plus(start).plus(rise), b.value_at(number))
 }
 
 proof fn lead_carries(a: Linear, b: Linear, c: Linear, number: Ratio) {
   require a.leads(b, number), b.leads(c, number)
   claim a.leads(c, number)
-
-  ratio.order_carries(a.value_at(number), b.value_at(number), c.value_at(number))
-  if c.is_at_most(a, number) {
-    ratio.order_carries(b.value_at(number), c.value_at(number), a.value_at(number))
-    ratio.order_carries(c.value_at(number), a.value_at(number), b.value_at(number))
-    ratio.order_carries(a.slope.value(), b.slope.value(), c.slope.value())
-  }
 }
 
 proof fn holds_between(a: Linear, b: Linear, from: Ratio, number: Ratio, to: Ratio) {
@@ -238,9 +218,10 @@ proof fn crosses_between(a: Linear, b: Linear, from: Ratio, number: Ratio, to: R
   by_margin(a, b, number)
   by_margin(a, b, to)
   margin_moves(base(a, b), rate(a, b), from, number)
-  margin_moves(base(a, b), rate(a, b), to, number)
 }
 
+// A line that leads at `from`, and is no higher at `to`, is never passed on the way. The other ties
+// with it either all the way or at no number between.
 proof fn lead_lasts(a: Linear, b: Linear, from: Ratio, number: Ratio, to: Ratio) {
   require a.leads(b, from), a.is_at_most(b, to)
   claim if from.is_at_most(number) and number.is_at_most(to) {

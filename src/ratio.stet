@@ -59,12 +59,7 @@ pub proof fn add_equals(a: Ratio, b: Ratio, c: Ratio, d: Ratio) {
   claim a.plus(b).equals(c.plus(d))
 }
 
-pub proof fn times_equals(a: Ratio, b: Ratio, factor: Ratio) {
-  require a.equals(b)
-  claim a.times(factor).equals(b.times(factor))
-}
-
-pub proof fn add_scaled(a: Ratio, b: Ratio, factor: Ratio, c: Ratio, d: Ratio) {
+proof fn add_scaled(a: Ratio, b: Ratio, factor: Ratio, c: Ratio, d: Ratio) {
   require a.times(factor).equals(c), b.times(factor).equals(d)
   claim a.plus(b).times(factor).equals(c.plus(d))
 }
@@ -117,11 +112,6 @@ pub proof fn parts_total_mean(parts: [Ratio], chances: [Ratio], values: [Ratio])
 pub proof fn order_carries(a: Ratio, b: Ratio, c: Ratio) {
   require a.is_at_most(b), b.is_at_most(c)
   claim a.is_at_most(c)
-}
-
-pub proof fn same_order(a: Ratio, b: Ratio, c: Ratio, d: Ratio) {
-  require a.equals(c), b.equals(d)
-  claim a.is_at_most(b) == c.is_at_most(d)
 }
 
 proof fn plus_keeps_order(a: Ratio, b: Ratio, c: Ratio, d: Ratio) {

@@ -148,8 +148,6 @@ fn Search.ranges_from(
 
   var ways = List<Way>()
   for state in @walk.open_states(step) {
-    invariant @continues(old self) and all_follow(ways, step, @book.plans)
-
     if @walk.enter(step, state) is none { continue }
 
     ranges = @ranges_from(
@@ -172,7 +170,6 @@ fn Search.join(edit self, step: Size, take ways: List<Way>) -> List<Range> {
 
   var joined = List<Range>(), from = @from
   while from.is_below(@to) {
-    invariant @continues(old self) and all_follow(ways, step, @book.plans)
     invariant from.is_at_most(@to) and all_start_from(joined, step, @book.plans)
     invariant if joined.last() is some(last) {
       last.to == from and covers(joined, @from, from)
@@ -182,7 +179,6 @@ fn Search.join(edit self, step: Size, take ways: List<Way>) -> List<Range> {
 
     limit = catch_up(edit ways, from, @to)
     range = @next_range(step, ways, from, limit)
-    proof ratio.order_carries(range.to.value(), limit.value(), @to.value())
     from = range.to
     if edit joined.last() is some(last) and last.plan == range.plan {
       proof if range.to.is_at_most(last.from) {
@@ -206,8 +202,6 @@ fn catch_up(edit ways: [Way], from: Fraction, to: Fraction) -> Fraction {
 
   var limit = to
   for edit way in ways {
-    invariant not limit.is_at_most(from) and limit.is_at_most(to)
-
     while not from.is_below(way.ranges[way.current].to) { way.current += 1 }
     end = way.ranges[way.current].to
     if end.is_below(limit) {
