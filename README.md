@@ -84,15 +84,16 @@ examples/pit.txt is `1/4 weak, 3/4 strong`.
         road: closed
 
 Without `--text` it draws a chart, with each plan's line thick and in color where it's cheapest, the
-flips and the written number marked, and the plans listed beside it. This one moves a closure's cost:
+flips and the written number marked, and the plans listed beside it. This one moves a closure's
+cost:
 
     out/fans examples/pit.txt --vary 29 --from -10 --to 200 -o out/closure.svg
 
 - A and B are written as the network's numbers are, and A has to be below B.
 - In a cost's row the amount moves. A and B are required, and may be negative.
-- In a chance's row, `--outcome NAME` says whose chance moves. The row may leave it out, but it can't
-  be certain. The other outcomes share the rest in their written proportions. A and B are from 0 to
-  1, which are also their defaults.
+- In a chance's row, `--outcome NAME` says whose chance moves. The row may leave it out, but it
+  can't be certain. The other outcomes share the rest in their written proportions. A and B are from
+  0 to 1, which are also their defaults.
 - A row with `*` moves wherever it's the first match.
 - A plan says what to do strictly inside its range, as far as the last choice. Tied options each get
   a line, and an observation that changes nothing isn't mentioned. A plan that's cheapest at only
@@ -125,8 +126,8 @@ Proved:
 - The count of decimal places that's picked for costs is the fewest, two or more, at which no two
   different endings round alike, and no option that isn't cheapest rounds like its choice. Rounding
   goes to the nearest, and a half to even.
-- With `--vary`, the ranges run from A to B with no gap or overlap, and none is empty. Neighbors have
-  different plans, and no plan is stored twice.
+- With `--vary`, the ranges run from A to B with no gap or overlap, and none is empty. Neighbors
+  have different plans, and no plan is stored twice.
 - In a range's plan, a choice knows every observation and choice that it goes under.
 - Given the straight lines that a choice's options cost along, those that are marked for a stretch
   cost the least at every number in it, ends included. Between its ends, the others cost more.
@@ -154,10 +155,10 @@ Only tested:
 - The outline and the picture. Tests read both back and compare them with the tree. They follow each
   line of the SVG to the node that it reaches, and see that its chances total one, that just the
   cheapest options are thick, and that just the cheapest plan is in color.
-- With `--vary`, that each range's plan costs exactly the lowest expected cost, ends included, and has
-  the right lines, which differ from its neighbors'. A model writes numbers into the same random
+- With `--vary`, that each range's plan costs exactly the lowest expected cost, ends included, and
+  has the right lines, which differ from its neighbors'. A model writes numbers into the same random
   networks, at the ends of each range and inside it, solves them and follows the plan's lines.
 - Which number moves, how the other outcomes share the rest, and refusing a wrong option.
-- The text and the chart of `--vary`. Tests read the chart back by its ticks, and see that its lines,
-  marks and plan numbers are in the right places, that its list has the text's words, and that no
-  labels overlap, with up to 40 plans. A label's width is a generous guess for Helvetica.
+- The text and the chart of `--vary`. Tests read the chart back by its ticks, and see that its
+  lines, marks and plan numbers are in the right places, that its list has the text's words, and
+  that no labels overlap, with up to 40 plans. A label's width is a generous guess for Helvetica.
