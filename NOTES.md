@@ -1,7 +1,7 @@
 # Notes
 
 ## Open questions about the spec
-None.
+- Should `--places N` ever give more than N places? The ticket has N stand in for the usual two or four, which are the fewest that are used, so N is taken as the fewest too. Rule 8 needs that for endings. It's also kept for an option that would look tied, and for flips' labels that would look alike.
 
 ## Rules that must always hold
 1. No choice depends on something that hasn't been observed yet.
@@ -16,6 +16,8 @@ None.
 10. At every number in a range, ends included, its plan costs exactly the lowest expected cost of the network with that number written in.
 11. No range's plan depends on something that hasn't been observed yet.
 12. No two labels on the chart overlap.
+13. `--places` changes only how costs are written. The forks, chances, chosen options, ties and ranges are the same with it as without.
+14. A cost without ≈ is exact. One with ≈ is the exact cost, rounded once, to the places that it shows.
 
 ## Other rules that a user would notice
 - The forecaster never forgets. Choices are made in the order that they're listed, and each one knows the earlier choices and all that they knew.
@@ -26,8 +28,8 @@ None.
 - A fork's branches are in the order of its heading, however a row lists them.
 - The cheapest option is thickened at every choice. Off the cheapest plan, it's thick and gray.
 - The cheapest plan is in color from end to end: blue, or orange at a tie. Lines that skip a column toward the same node merge, and there color is drawn over gray, and orange over blue.
-- A rounded number begins with ≈, and a half rounds to even. A node's tooltip has its exact cost.
-- Costs are rounded to the fewest decimal places, two or more, at which no option that isn't cheapest rounds like its choice, and no two different endings round alike. That one count serves the whole tree and the lowest expected cost. A fork's cost may still round like another fork's or an ending's.
+- A rounded number begins with ≈ and shows all of its places, and a half rounds to even. With no places it has no point, and one that rounds to zero has no sign. A node's tooltip has its exact cost.
+- Costs are rounded to the fewest decimal places, two or more (N or more with `--places N`), at which no option that isn't cheapest rounds like its choice, and no two different endings round alike. That one count serves the whole tree and the lowest expected cost. A fork's cost may still round like another fork's or an ending's.
 - Percentages have up to one decimal place, or more if they'd look like 0 or 100.
 - A table needs a row even for a combination that can't happen, and a row that can never match first is refused.
 - A # begins a comment at the start of a line, or where it stands alone, so "path #3" is a name. An option or outcome such as "#3" or "path #" is refused, since a row with it would turn into a comment.
@@ -37,7 +39,8 @@ None.
 - Names are case-sensitive, and a run of spaces counts as one.
 - `--out` refuses to overwrite a file that holds exactly the network that was read, even by a pipe. A run that fails leaves the old picture alone.
 - With `--vary`, a faulty network is refused before LINE, `--outcome`, A or B is compared with it or read as a fraction. An option that comes without `--vary`, or a LINE that isn't an integer, is refused before the network is read.
+- A `--places` that isn't a whole number from 0 to 6 is refused with exit 2, before the network is read.
 - A range's plan leaves out a choice that it never reaches, so a flip there splits no range. A network with no choice has one range, whose plan has no lines.
-- The numbers that `--vary` writes have four places, whatever the tree would use.
+- The numbers that `--vary` writes have four places, whatever the tree would use. With `--places N` its costs have N, and so does a moving amount, but a moving chance keeps four.
 - The chart's cost axis fits the lowest expected cost, with a margin, so it needn't begin at zero. Colors repeat after ten plans, and the chart grows when its labels need more room.
-- On the chart, flips are labeled with four places, or more if two would look alike. The list of plans has them exactly.
+- On the chart, flips are labeled with the moving number's places, or more if two would look alike. The list of plans has them exactly.
