@@ -18,10 +18,10 @@ data Band { left: Int, badge_width: Int, right: Int, heading: List<(Font, Text)>
 
 type Drawing { solved: read Fan, places: Size, is_on_plan: List<Bool>, sheet: Canvas }
 
-pub fn draw(solved: Fan) -> Text {
+pub fn draw(solved: Fan, asked_places: Size? = none) -> Text {
   var drawing = Drawing {
     solved,
-    places: wording.cost_places(solved),
+    places: wording.cost_places(solved, asked_places),
     is_on_plan: solved.tree.reached_by_plan(solved.root),
     sheet: Canvas(),
   }

@@ -46,6 +46,17 @@ test "a rare event doesn't look impossible" {
     == ["1/30000 (≈0.003%)", "29999/30000 (≈99.997%)"]
 }
 
+test "the places that were asked for change a picture's costs, but no chance or tooltip" {
+  nodes = viewer.look_at(draw(fan.unfold(reader.read(tie)), 0))
+  pit = nodes[nodes[0].branches[1].next]
+  expect pit.branches.map(branch => branch.detail)
+    == ["5/18 (≈27.8%)", "5/36 (≈13.9%)", "7/12 (≈58.3%)"]
+
+  road = nodes[pit.branches[2].next]
+  expect road.label == "≈32" and road.tooltip == "expected cost 222/7"
+  expect road.options() == [("closed", "42", false), ("open", "≈32", true)]
+}
+
 test "in any picture, chances total one and just the cheapest options are thick" (
   seed: u64,
   length: Length,
@@ -80,9 +91,10 @@ test "a line runs through the columns that it skips, to its node" {
 }
 
 test "following the lines of any picture gives back the tree" (seed: u64, length: Length) {
+  asked: Size? = each(none, 0, 6)
   solved = fan.unfold(reader.read(model.generate(seed, length).source()))
-  nodes = viewer.look_at(draw(solved))
-  places = wording.cost_places(solved)
+  nodes = viewer.look_at(draw(solved, asked))
+  places = wording.cost_places(solved, asked)
   expect nodes.size == solved.tree.nodes.size
 
   // Lines run to the right, so each badge has been reached by the time that it's looked at.

@@ -46,7 +46,13 @@ test "a half rounds to even" {
     == ["≈0.12", "≈0.14", "≈-0.12", "≈-0.14"]
 }
 
-type Places = Int where 0 <= it <= 5
+test "with no places there's no point, and zero has no sign" {
+  expect ["2.5", "3.5", "-0.4", "-0.5", "-1.5", "9.5", "0", "-20"].map(
+    text => number(text).decimal(0)
+  ) == ["≈2", "≈4", "≈0", "≈0", "≈-2", "≈10", "0", "-20"]
+}
+
+type Places = Int where 0 <= it <= 8
 
 test "a decimal is off by at most half of its last place" (
   top: i32,
@@ -58,6 +64,13 @@ test "a decimal is off by at most half of its last place" (
   shown = number(written.trim_prefix("≈"))
   half = number("1/2{"0".repeat(places)}")
   expect written.starts_with("≈") == (shown != exact)
+  decimals = written.cut('.').1
+  if shown == exact {
+    expect decimals is none or written.trim_suffix("0").trim_suffix(".") == written
+  } else {
+    expect (decimals else "").size == places and not written.ends_with(".")
+  }
+
   expect not shown.plus(half).is_below(exact) and not exact.plus(half).is_below(shown)
 }
 

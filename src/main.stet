@@ -13,11 +13,14 @@ import ./report
 import ./sweep
 import ./syntax { Mistake }
 
+type Places = Int where 0 <= it <= 6, "has to be a whole number from 0 to 6"
+
 // Unfolds a network of choices and chances into a decision tree, and finds the cheapest plan.
 data Options {
   network: cli.FileOrDash,  // the network to read, or - for standard input
   out: cli.File?,           // save to this file, and don't print
   text: Bool,               // write a text outline in place of the SVG
+  places: Places?,          // write costs with N decimal places, from 0 to 6
   vary: Int?,               // move the number in this line's row, and report the cheapest plans
   outcome: cli.AnyText?,    // in a chance's row, the outcome whose chance moves
   from: Text?,              // where the number starts, which for a chance is 0 by default
@@ -30,6 +33,7 @@ data Options {
 Options is cli.Cli {
   network as "NETWORK",
   out as "-o --out",
+  places as "--places N",
   vary as "--vary LINE",
   outcome as "--outcome NAME",
   from as "--from A",
@@ -56,7 +60,7 @@ fn Options.render(self, source: Str) -> Text {
   }
 
   solved = fan.unfold(network)
-  if @text { outline.write(solved) } else { drawing.draw(solved) }
+  if @text { outline.write(solved, @places) } else { drawing.draw(solved, @places) }
 }
 
 fn main() -> u8 {

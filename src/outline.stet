@@ -3,8 +3,8 @@ import ./fan { Fan }
 import ./tree { Node, NodeId }
 import ./wording
 
-pub fn write(solved: Fan) -> Text {
-  places = wording.cost_places(solved)
+pub fn write(solved: Fan, asked_places: Size? = none) -> Text {
+  places = wording.cost_places(solved, asked_places)
   var outline = Outline { solved, places, ways_in: count_ways_in(solved.tree.nodes) }
   if solved.title is some(title) { outline.text += "{title}\n" }
   outline.text += "{wording.verdict(solved, places)}\n"

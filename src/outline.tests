@@ -77,9 +77,11 @@ fn Reading.expect_node(edit self, solved: Fan, id: NodeId, written: Str, depth: 
 }
 
 test "any outline reads back as its tree" (seed: u64, length: Length) {
+  asked: Size? = each(none, 0, 1, 6)
   solved = fan.unfold(reader.read(model.generate(seed, length).source()))
-  lines: List<Text> = (write(solved).cut_text("\n\n").1 else "").lines().map(line => copy line)
-  var reading = Reading { lines, next_line: 1, places: wording.cost_places(solved) }
+  lines: List<Text> =
+    (write(solved, asked).cut_text("\n\n").1 else "").lines().map(line => copy line)
+  var reading = Reading { lines, next_line: 1, places: wording.cost_places(solved, asked) }
   reading.expect_node(solved, solved.root, lines[0], 0)
   expect reading.next_line == lines.size
 }

@@ -33,15 +33,15 @@ spec fn is_clear_at(nodes: [Node], places: Size) -> Bool {
     and every node in nodes { shows_near_misses(node, nodes, places) }
 }
 
-// Costs are written with the fewest decimal places, two or more, at which no near miss looks like a
-// tie and no ending looks like another. Costs that differ at some places can round alike at the
-// next, so each count is tried against the whole tree.
-pub fn cost_places(solved: Fan) -> Size {
-  claim result >= 2 and is_clear_at(solved.tree.nodes, result)
-  claim every fewer in 2..result { not is_clear_at(solved.tree.nodes, fewer) }
+// Costs are written with the fewest decimal places at which no near miss looks like a tie and no
+// ending looks like another, starting from those that were asked for, or else two. Costs that
+// differ at some places can round alike at the next, so each count is tried against the whole tree.
+pub fn cost_places(solved: Fan, asked: Size?) -> Size {
+  claim result >= (asked else 2) and is_clear_at(solved.tree.nodes, result)
+  claim every fewer in (asked else 2)..result { not is_clear_at(solved.tree.nodes, fewer) }
 
   nodes = solved.tree.nodes
-  var places: Size = 2
+  var places: Size = asked else 2
   while has_alike_endings(nodes, places) or nodes.any(node => has_false_tie(node, nodes, places)) {
     places += 1
   }

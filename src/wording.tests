@@ -41,13 +41,14 @@ fn read_number(written: Str, places: Size) -> Int {
 }
 
 test "costs of any size get the fewest places that tell endings and options apart" (seed: u64) {
+  asked: Size? = each(none, 0, 1, 2, 3, 4, 5, 6)
   var rng = random.new(seed)
 
   // The costs crowd around zero or a half, and they're even so that their means are whole.
   middle = 5 * 10.pow(1 + rng.below(4)) * (rng.below(5) - 2)
   endings = List.filled_by(4, _ => middle + 2 * 10.pow(rng.below(5)) * (rng.below(11) - 5))
   options: List<Int> = [(endings[0] + endings[1]) / 2, (endings[2] + endings[3]) / 2]
-  var places: Size = 2
+  var places: Size = asked else 2
   while not (stay_apart(endings, places) and stay_apart(options, places)) { places += 1 }
 
   unit = 10.pow(exact_places - places)
@@ -55,12 +56,12 @@ test "costs of any size get the fewest places that tell endings and options apar
   lowest = round_off(min(options[0], options[1]), places) * unit
   solved = fan.unfold(reader.read(gambles(endings)))
 
-  lines = outline.write(solved).lines().map(line => copy line)
+  lines = outline.write(solved, asked).lines().map(line => copy line)
   printed = lines.filter(line => not line.has(':')).filter_map(line => line.cut_text(" → ").1)
   expect Set.of(printed.map(written => read_number(written, places))) == due
   expect read_number(lines[0].cut_last(' ').1 else "", places) == lowest
 
-  picture = drawing.draw(solved)
+  picture = drawing.draw(solved, asked)
   drawn = viewer.look_at(picture).filter(node => node.shape == "ending")
   expect drawn.map(node => read_number(node.label, places)).sorted() == due.keys().sorted()
   expect picture.contains(">{lines[0]}<")
