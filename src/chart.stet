@@ -7,7 +7,7 @@ import ./canvas { Canvas, Font, Point, Stroke }
 import ./fraction { Fraction }
 import ./frame { Frame, Scale }
 import ./linear { Linear }
-import ./report
+import ./report { Places }
 import ./roster { color_of }
 import ./sweep { Range, Sweep }
 import ./wording
@@ -37,10 +37,11 @@ fn Mark.size(self) -> Size {
 
 type Chart { swept: read Sweep, area: Frame, sheet: Canvas }
 
-pub fn draw(swept: Sweep) -> Text {
+pub fn draw(swept: Sweep, asked_places: Size? = none) -> Text {
+  places = Places(swept.dial, asked_places)
   across = Scale { axis: Axis(swept.dial.from, swept.dial.to), name: across_name(swept) }
   up = Scale { axis: cost_axis(swept.ranges), name: wording.with_unit("Expected cost", swept.unit) }
-  marks = find_marks(swept, across.axis, up.axis)
+  marks = find_marks(swept, places, across.axis, up.axis)
   count = swept.ranges.size
   width = max(least_width, max(marks.sum(mark => mark.size()), count * tag_room(swept)))
   height = max(width * 3 / 4, count * tag_height)
@@ -51,7 +52,7 @@ pub fn draw(swept: Sweep) -> Text {
 
   var chart = Chart { swept, area, sheet: Canvas() }
   title = swept.title else "Cheapest plans"
-  varying = report.varying(swept.dial)
+  varying = report.varying(swept.dial, places)
   chart.sheet.text(:title, Point { x: margin, y: 42 }, title)
   chart.sheet.text(:verdict, Point { x: margin, y: 66 }, varying)
 
@@ -65,7 +66,8 @@ pub fn draw(swept: Sweep) -> Text {
   chart.sheet.text(:note, Point { x: area.corner.x, y: bottom }, key)
 
   right = max(corner.x, area.right() + leader_length + tag_room(swept))
-  end = roster.draw(edit chart.sheet, swept, Point { x: right + margin, y: roster_top }, bottom)
+  start = Point { x: right + margin, y: roster_top }
+  end = roster.draw(edit chart.sheet, swept, places, start, bottom)
   titles_right = margin + max(Font.title.measure(title), Font.verdict.measure(varying))
   chart.sheet.svg(title, max(end.x, titles_right) + margin, max(end.y, bottom) + margin)
 }
@@ -102,15 +104,20 @@ fn visible(cost: Linear, across: Axis, up: Axis) -> (Fraction, Fraction) {
   )
 }
 
-// Lists them from left to right.
-fn find_marks(swept: Sweep, across: Axis, up: Axis) -> List<Mark> {
-  flips = swept.ranges[1..].map(range => range.from)
-  var places: Size = report.places
+// Places are added until no flip looks like the next.
+fn flip_places(flips: [Fraction], fewest: Size) -> Size {
+  var places = fewest
   while any at in 1..flips.size { flips[at - 1].rounds_like(flips[at], places) } { places += 1 }
+  places
+}
 
-  var marks = flips.map(number => Mark { number, meaning: :flip, label: number.decimal(places) })
+// Lists them from left to right.
+fn find_marks(swept: Sweep, places: Places, across: Axis, up: Axis) -> List<Mark> {
+  flips = swept.ranges[1..].map(range => range.from)
+  shown = flip_places(flips, places.number)
+  var marks = flips.map(number => Mark { number, meaning: :flip, label: number.decimal(shown) })
   if across.has(swept.dial.written) {
-    label = report.as_written(swept.dial)
+    label = report.as_written(swept.dial, places)
     marks.push(Mark { number: swept.dial.written, meaning: :written, label })
   }
 

@@ -32,14 +32,17 @@ fn Ruler.shows(self, number: Fraction, pixel: Int) -> Bool {
   (@first_pixel + (float(number) - @first) * @pixels_each - F64(pixel)).abs() < 1.6
 }
 
+fn Sheet.ticks(self) -> List<SeenLabel> {
+  @labels.filter(label => label.color == "#5b6875" and label.text.to_float() is not none)
+}
+
 // `corners` are the top left, bottom left and bottom right of the axes.
 data Plot { seen: Sheet, corners: List<Spot>, across: Ruler, up: Ruler }
 
-fn look_at(swept: Sweep) -> Plot {
-  seen = sheet.read(draw(swept))
+fn look_at(swept: Sweep, asked: Size? = none) -> Plot {
+  seen = sheet.read(draw(swept, asked))
   corners = (seen.lines.first_where(line => line.points.size == 3) else panic("it has axes")).points
-  ticks =
-    seen.labels.filter(label => label.color == "#5b6875" and label.text.to_float() is not none)
+  ticks = seen.ticks()
   across = ruler(ticks.filter(tick => tick.top > corners[1].y), tick => tick.middle().x)
   up = ruler(ticks.filter(tick => tick.top <= corners[1].y), tick => tick.bottom - 7)
   Plot { seen, corners, across, up }
@@ -95,10 +98,10 @@ fn listed_plans(seen: Sheet) -> Text {
   text
 }
 
-fn expect_true_chart(swept: Sweep) {
-  plot = look_at(swept)
+fn expect_true_chart(swept: Sweep, asked: Size? = none) {
+  plot = look_at(swept, asked)
   expect plot.seen.clashes() == []
-  expect listed_plans(plot.seen) == "\n{report.write(swept).cut_text("\n\n").1 else ""}"
+  expect listed_plans(plot.seen) == "\n{report.write(swept, asked).cut_text("\n\n").1 else ""}"
   expect plot.across.shows(swept.dial.from, plot.corners[1].x)
   expect plot.across.shows(swept.dial.to, plot.corners[2].x)
 
@@ -147,7 +150,7 @@ test "any number's chart has its lines, tags and marks in the right places" (
     Request { line: movable.line, from: "-7/3", to: "2" }
   }
 
-  expect_true_chart(swept_from(generated.source(), request))
+  expect_true_chart(swept_from(generated.source(), request), each(none, 0, 6))
 }
 
 test "the chart names its axes, its flips and the number as written" {
@@ -161,6 +164,41 @@ test "the chart names its axes, its flips and the number as written" {
     < seen.label("≈127.2727").left
   expect seen.label("Expected cost (thousands of dollars)").right
     < seen.label("cost consequences, on line 29 (thousands of dollars)").left
+}
+
+// The flips' labels and the number as written, from left to right.
+fn Plot.marks(self) -> List<Text> {
+  @seen.labels
+    .filter(label => not label.is_tag and 80 < label.top < marks_bottom)
+    .filter(label => label.right <= @corners[2].x)
+    .map(label => label.text)
+}
+
+test "a moving amount's marks have the places that were asked for" {
+  source = pit.replace("closed, *:    40", "closed, *: 40.5")
+  swept = swept_from(source, Request { line: 29, from: "-10", to: "200" })
+  expect look_at(swept, 0).marks() == ["≈21", "written as 81/2 ≈40", "≈127"]
+  expect look_at(swept, 6).marks() == ["≈20.689655", "written as 40.5", "≈127.272727"]
+  expect look_at(swept, 0).seen.label("Varying line 29, cost consequences, written as 81/2 ≈40").top
+    < marks_bottom
+}
+
+test "a moving chance's marks keep their places" {
+  swept = swept_from(pit, Request { line: 7, outcome: "weak" })
+  expect look_at(swept, each(0, 6)).marks() == ["≈0.0682", "written as 0.25", "≈0.4559"]
+}
+
+test "flips get more places than were asked for, if two would look alike" {
+  source = pit.replace("open, weak:   200", "open, weak: 0.4").replace("pit: 5", "pit: 0.01")
+  swept = swept_from(source, Request { line: 29, from: "0", to: "1" })
+  expect look_at(swept, 0).marks() == ["≈0.0", "≈0.3"]
+  expect_true_chart(swept, 0)
+}
+
+test "the ticks are the same with any places" {
+  swept = swept_from(pit, Request { line: 29, from: "20.5", to: "20.75" })
+  ticks = look_at(swept, each(0, 6)).seen.ticks().map(tick => tick.text)
+  expect ticks == look_at(swept).seen.ticks().map(tick => tick.text) and ticks.has("20.55")
 }
 
 test "the number as written is marked at either end, but not beyond" {

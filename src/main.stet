@@ -56,7 +56,7 @@ fn Options.render(self, source: Str) -> Text {
   if @vary is some(line) {
     request = Request { line, outcome: @outcome?.text(), from: @from, to: @to }
     swept = sweep.vary(network, request)
-    return if @text { report.write(swept) } else { chart.draw(swept) }
+    return if @text { report.write(swept, @places) } else { chart.draw(swept, @places) }
   }
 
   solved = fan.unfold(network)

@@ -503,3 +503,65 @@ test "wrong places are refused before the network is read, and change no file" w
     expect read_file("saved") == "old"
   })
 }
+
+test "a moving amount has the places that costs have" with scenarios {
+  expect_report(
+    pit,
+    "--vary 29 --from -10 --to 200.5 --places 0",
+    """
+      Is the road safe?
+      Varying line 29, cost consequences, written as 40
+
+      Plan 1, from -10 to 600/29 ≈21, costs -10 to 600/29 ≈21 (thousands of dollars)
+        first move: close now
+          road: closed
+
+      Plan 2, from 600/29 ≈21 to 1400/11 ≈127, costs 600/29 ≈21 to 50 (thousands of dollars)
+        first move: dig a pit
+          if test pit: fails
+            road: closed
+          if test pit: holds
+            road: open
+
+      Plan 3, from 1400/11 ≈127 to 401/2 ≈200, costs 50 to 50 (thousands of dollars)
+        first move: carry on
+          road: open
+
+      """,
+  )
+}
+
+test "a moving chance keeps four places, whatever costs have" with scenarios {
+  expect_report(
+    pit,
+    "--vary 7 --outcome weak --places 1",
+    """
+      Is the road safe?
+      Varying line 7, chance slab: weak, written as 0.25
+
+      Plan 1, from 0 to 3/44 ≈0.0682, costs 0 to 150/11 ≈13.6 (thousands of dollars)
+        first move: carry on
+          road: open
+
+      Plan 2, from 3/44 ≈0.0682 to 31/68 ≈0.4559, costs 150/11 ≈13.6 to 40 (thousands of dollars)
+        first move: dig a pit
+          if test pit: fails
+            road: closed
+          if test pit: holds
+            road: open
+
+      Plan 3, from 31/68 ≈0.4559 to 1, costs 40 to 40 (thousands of dollars)
+        first move: close now
+          road: closed
+
+      """,
+  )
+}
+
+test "the chart has the places that were asked for" with scenarios {
+  picture = chart.draw(sweep.vary(reader.read(pit), Request { line: 29, from: "0", to: "200" }), 1)
+  expect picture.contains(">≈127.3<")
+  with_tool(() => {
+    expect vary_pit("--vary 29 --from 0 --to 200 --places 1") == CommandResult { stdout: picture }
+  })
+}
