@@ -10,3 +10,6 @@ done > slides
 
 "$PROGRAM" slides --text > outline
 test "$(grep -v : outline | grep -o '[0-9][0-9.]*$' | sort -u | wc -l)" -eq 65536
+
+# Asking for fewer places doesn't make any of them look alike.
+"$PROGRAM" slides --text --places 0 | cmp - outline

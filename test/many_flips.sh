@@ -31,3 +31,10 @@ done
 
 "$PROGRAM" network --vary "$row" --from 200 --to 400 -o chart.svg
 grep -q '</svg>' chart.svg
+
+# With no places the ranges are the same, and the chart still tells every flip apart.
+"$PROGRAM" network --vary "$row" --from 0 --to 1000000000000 --text --places 0 | grep '^Plan' > whole
+test "$(sed 's/ ≈[0-9]*//g' whole)" = "$(sed 's/ ≈[0-9.]*//g' headings)"
+
+"$PROGRAM" network --vary "$row" --from 200 --to 400 --places 0 -o whole.svg
+test "$(grep -o '>≈[0-9.]*<' whole.svg | sort -u | wc -l)" -eq "$(($(grep -c '>Plan ' whole.svg) - 1))"
