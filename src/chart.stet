@@ -104,8 +104,17 @@ fn visible(cost: Linear, across: Axis, up: Axis) -> (Fraction, Fraction) {
   )
 }
 
+spec fn shows_flips_apart(flips: [Fraction], places: Int) -> Bool {
+  every at in 1..flips.size {
+    flips[at - 1].value().rounded(places) != flips[at].value().rounded(places)
+  }
+}
+
 // Places are added until no flip looks like the next.
 fn flip_places(flips: [Fraction], fewest: Size) -> Size {
+  claim result >= fewest and shows_flips_apart(flips, result)
+  claim every fewer in fewest..result { not shows_flips_apart(flips, fewer) }
+
   var places = fewest
   while any at in 1..flips.size { flips[at - 1].rounds_like(flips[at], places) } { places += 1 }
   places

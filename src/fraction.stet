@@ -184,6 +184,10 @@ pub fn Fraction.rounds_like(self, other: Fraction, places: Size) -> Bool {
 
 // Writes a decimal with at most this many places. One that had to be rounded begins with ≈.
 pub fn Fraction.decimal(self, places: Size) -> Text {
+  // Without a ≈, rounding has lost nothing.
+  claim result.starts_with("≈")
+    or @value().rounded(places) * @value().bottom == @value().top * big.power(10, places)
+
   rounded = @rounded(places)
   digits = rounded.magnitude.decimal().pad_start(places + 1, '0')
   point = digits.size - places
