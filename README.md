@@ -102,6 +102,28 @@ cost:
 It takes about three times as long as the tree. Every plan is written out in full, so many
 observations make a lot of output: ten different pits give a thousand plans and 35 MB of text.
 
+## Choosing the decimal places
+
+Costs usually have two decimal places in the tree, and four with `--vary`. `--places N` stands in
+for those, where N is a whole number from 0 to 6. Here ≈150.45 becomes ≈150:
+
+    out/fans examples/pit.txt --places 0 --text
+
+    ...
+    ├━ dig a pit (best) → test pit: 26
+    │  ├─ 11/40 fails → road: 45
+    │  │  ├━ closed (best) → 45
+    │  │  └─ open → slab: ≈150
+    ...
+
+- It works for the picture and the chart too. With `--vary` it's for each plan's costs, and for the
+  moving number if that's a cost's amount.
+- Chances, the axes' ticks and the exact costs in tooltips stay as they are.
+- A cost without ≈ is exact. One with ≈ is rounded once, and a half goes to even, so 2.5 is ≈2.
+- As usual, places are added where too few would mislead. The whole tree gets more than N if two
+  different endings would look alike, or an option that isn't cheapest would look tied. So do the
+  labels of the chart's flips, if two would look alike.
+
 ## What's proved and what's tested
 
 The proofs start from the network as it was read, and end at the solved tree and the rounding of its
@@ -123,15 +145,18 @@ Proved:
 - Going by the tree's chances and endings, a plan that keeps to chosen options costs just what the
   tree says, and no plan through the tree costs less.
 - The tree never holds the same ending or fork twice, as long as equal fractions are written alike.
-- The count of decimal places that's picked for costs is the fewest, two or more, at which no two
-  different endings round alike, and no option that isn't cheapest rounds like its choice. Rounding
-  goes to the nearest, and a half to even.
+- The count of decimal places that's picked for a tree is the fewest, from two or from the N of
+  `--places`, at which no two different endings round alike, and no option that isn't cheapest
+  rounds like its choice. Rounding goes to the nearest, and a half to even.
+- A decimal only goes without ≈ if its places hold the number exactly. Its digits are only tested.
 - With `--vary`, the ranges run from A to B with no gap or overlap, and none is empty. Neighbors
   have different plans, and no plan is stored twice.
 - In a range's plan, a choice knows every observation and choice that it goes under.
 - Given the straight lines that a choice's options cost along, those that are marked for a stretch
   cost the least at every number in it, ends included. Between its ends, the others cost more.
   Working out those lines, and making plans from the marks, is only tested.
+- Given the fewest places that are allowed, the count that's picked for the flips' labels is the
+  fewest at which no flip rounds like the next.
 - Spreading a row of the chart's labels leaves them in order, apart and within the row, going by the
   sizes that it's given.
 
@@ -158,6 +183,9 @@ Only tested:
 - With `--vary`, that each range's plan costs exactly the lowest expected cost, ends included, and
   has the right lines, which differ from its neighbors'. A model writes numbers into the same random
   networks, at the ends of each range and inside it, solves them and follows the plan's lines.
+- That `--places` reaches every cost and changes nothing else, and that a wrong N is refused. Trees
+  and charts are read back with it, and random reports are compared with ones that are rounded in
+  whole numbers.
 - Which number moves, how the other outcomes share the rest, and refusing a wrong option.
 - The text and the chart of `--vary`. Tests read the chart back by its ticks, and see that its
   lines, marks and plan numbers are in the right places, that its list has the text's words, and
