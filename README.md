@@ -126,67 +126,65 @@ for those, where N is a whole number from 0 to 6. Here ≈150.45 becomes ≈150:
 
 ## What's proved and what's tested
 
-The proofs start from the network as it was read, and end at the solved tree and the rounding of its
-costs, or with `--vary` at the ranges and their plans. They hold for every network that's accepted.
+The proofs show that no choice peeks, and that the tree is solved correctly for the chances and
+endings that it has. Two larger jobs are only tested: giving the tree the right branches, chances
+and endings for your network, and putting the flips of `--vary` in the right places. So are reading
+the network and the options, and writing every outline, report and picture.
 
-Proved:
+Proved, for every network that's accepted:
 - No two costs have the same name.
-- The order of events has every choice and chance exactly once. What comes before a choice is exactly
-  the earlier choices, and what it or they are listed as knowing. That includes all that limits its
-  options.
-- On every route through the tree, a choice knows each fork before it, and none after it. A choice's
-  fork is always a choice, and a chance's is always a chance.
 - Adding, subtracting, multiplying, dividing and comparing fractions is exact.
-- At every chance fork, the chances are all above zero, total exactly one, and are in proportion to
-  the weights that were worked out for its branches. The fork costs the sum of each branch's chance
-  times its cost.
-- At every choice, the chosen options are exactly those with the lowest expected cost, so ties are
-  all chosen, and the choice costs what they do.
-- Going by the tree's chances and endings, a plan that keeps to chosen options costs just what the
-  tree says, and no plan through the tree costs less.
-- The tree never holds the same ending or fork twice, as long as equal fractions are written alike.
-- The count of decimal places that's picked for a tree is the fewest, from two or from the N of
-  `--places`, at which no two different endings round alike, and no option that isn't cheapest
-  rounds like its choice. Rounding goes to the nearest, and a half to even.
-- A decimal only goes without ≈ if its places hold the number exactly. Its digits are only tested.
-- With `--vary`, the ranges run from A to B with no gap or overlap, and none is empty. Neighbors
-  have different plans, and no plan is stored twice.
-- In a range's plan, a choice knows every observation and choice that it goes under.
-- Given the straight lines that a choice's options cost along, those that are marked for a stretch
-  cost the least at every number in it, ends included. Between its ends, the others cost more.
-  Working out those lines, and making plans from the marks, is only tested.
-- Given the fewest places that are allowed, the count that's picked for the flips' labels is the
-  fewest at which no flip rounds like the next.
-- Spreading a row of the chart's labels leaves them in order, apart and within the row, going by the
-  sizes that it's given.
+- Every choice and chance comes once in the order of events. Before a choice come just the earlier
+  choices, and what it or they are listed as knowing. That includes all that limits its options.
+- On every route through the tree, a choice knows each fork before it, and none after it.
+- At every chance fork, the chances are above zero and total exactly one. The fork costs the sum of
+  each branch's chance times its cost.
+- At every choice, the options that are marked as cheapest are exactly those with the lowest
+  expected cost, ties included. The choice costs what they do.
+- A plan that keeps to those options costs just what the tree says, and no plan through the tree
+  costs less.
+- Identical endings and forks are stored once. This relies on the program putting every fraction in
+  its lowest terms, which is only tested.
+- The tree's count of decimal places is the fewest, from two or from the N of `--places`, at which
+  no two different endings round alike, and no dearer option rounds like the cheapest.
+- Rounding goes to the nearest, and a half to even. A number only goes without ≈ if its places hold
+  it exactly. The digits that are then written are only tested.
 
-Checked on every run: cancelling a fraction leaves no remainder, every choice has a cheapest option,
-the options at a choice all leave the same chance of what was observed before it, and no path that
-can't happen is walked for the tree. With `--vary`, each row of labels has room for them all.
+Proved with `--vary`:
+- The ranges run from A to B with no gap or overlap, and none is empty. Neighbors have different
+  plans.
+- In a plan, a choice knows every observation and choice that it's listed under.
+- Given how each option's cost changes with the moving number, the options that are picked for a
+  stretch cost the least all along it, ends included. Between its ends, the others cost more.
+  Working out those costs, and building the plans from the picks, is only tested.
+- The flips' labels get just enough extra places that no flip rounds like the next.
+- The labels in each row of the chart stay in order, apart and within the row, going by their
+  guessed sizes.
+
+Checked on every run, which stops if a check fails:
+- Cancelling a fraction leaves no remainder.
+- In the tree, every choice has a cheapest option, no option changes the chance of what was observed
+  before it, and no path that can't happen is followed.
+- On the chart, each row has room for its labels.
 
 Only tested:
-- That the tree has the right root, forks, branches, weights and endings for its network, and so that
-  its chances are the right conditional ones and no possible outcome is left out. Every node is
-  compared with a model, on random networks with up to eight events, four choices, observations with
-  two or three outcomes, fractional costs and overlapping `*` rows. Networks with up to 2,500 plans
-  are also compared with every plan.
+- That the tree has the right forks, branches, conditional chances and endings for its network, and
+  leaves out no possible option or outcome. Every node is compared with a model, on random networks
+  with up to eight events, four choices, observations with two or three outcomes, fractional costs
+  and overlapping `*` rows. Networks with up to 2,500 plans are also compared with every plan.
 - Reading a network, accepting a sound one, and refusing a faulty one at the line at fault, such as
   a table with a gap or a choice that knows its own consequences.
 - That `--out` never overwrites the network, and that a failed run leaves the old picture alone.
-- That fractions end up in their lowest terms, so that equal ones are written alike, and how a
-  rounded one is written out.
-- That the outline and the picture use the places that were picked, and so never show two different
-  endings as the same number.
-- The outline and the picture. Tests read both back and compare them with the tree. They follow each
-  line of the SVG to the node that it reaches, and see that its chances total one, that just the
-  cheapest options are thick, and that just the cheapest plan is in color.
-- With `--vary`, that each range's plan costs exactly the lowest expected cost, ends included, and
-  has the right lines, which differ from its neighbors'. A model writes numbers into the same random
-  networks, at the ends of each range and inside it, solves them and follows the plan's lines.
+- The outline and the picture, which tests read back and compare with the tree. They see that each
+  line reaches the right node, that chances total one, that just the cheapest options are thick,
+  that just the cheapest plan is in color, and that different endings never show the same number.
 - That `--places` reaches every cost and changes nothing else, and that a wrong N is refused. Trees
-  and charts are read back with it, and random reports are compared with ones that are rounded in
-  whole numbers.
-- Which number moves, how the other outcomes share the rest, and refusing a wrong option.
+  and charts are read back with it, and random reports are compared with ones rounded another way.
+- With `--vary`, reading A and B, which number moves, how the other outcomes share the rest, and
+  refusing a wrong option.
+- That each range's plan costs exactly the lowest expected cost, ends included, and is written out
+  correctly and differently from its neighbors. A model writes numbers into the same random
+  networks, at the ends of each range and inside it, solves them and follows the plan.
 - The text and the chart of `--vary`. Tests read the chart back by its ticks, and see that its
   lines, marks and plan numbers are in the right places, that its list has the text's words, and
   that no labels overlap, with up to 40 plans. A label's width is a generous guess for Helvetica.
