@@ -565,3 +565,51 @@ test "the chart has the places that were asked for" with scenarios {
     expect vary_pit("--vary 29 --from 0 --to 200 --places 1") == CommandResult { stdout: picture }
   })
 }
+
+fn note_refused(line: Int, name: Str) -> CommandResult {
+  refused(
+    1,
+    "line {line}: '{name}' can't be a name, since a # in one needs a digit right after it."
+      + " To write a comment, put a space on each side of the #",
+  )
+}
+
+const closure = "cost closure\n  given road\n  closed: 40\n  *: 0\n"
+
+test "a note with no space beside its # is refused, and doesn't become an option" with scenarios {
+  slab = "chance slab: weak, strong# ask about wet, icy\n  1/4 weak, 3/4 icy\n"
+  with_tool(() => {
+    expect outline_of("choice road: closed, open #TODO add escort, detour\n{closure}")
+      == note_refused(1, "open #TODO add escort")
+    expect outline_of("choice road: closed, open# later, detour\n{closure}")
+      == note_refused(1, "open# later")
+    expect outline_of(road + slab) == note_refused(6, "strong# ask about wet")
+  })
+}
+
+test "a # is still fine before a digit, and in a title, a unit or a comment" with scenarios {
+  network = """
+    title Drill #B
+    unit k# of dollars
+    #a note, with a comma
+    choice route #1: path #3, path#12 # add an escort, detour
+    cost harm #2
+      given route #1
+      path #3: 40 # my guess
+      *: 10
+    """
+
+  expect_report(
+    network,
+    "",
+    """
+      Drill #B
+      Lowest expected cost: 10 (k# of dollars)
+
+      route #1: 10
+      ├─ path #3 → 40
+      └━ path#12 (best) → 10
+
+      """,
+  )
+}
