@@ -7,7 +7,16 @@ import ./syntax { Entry, Line, Mistake }
 // The headings are read first, so that an entry can refer to one below it.
 data Declared { name: Text, states: List<Text> }
 
+spec fn has_no_note(variable: Variable) -> Bool {
+  syntax.has_no_note(variable.name) and every state in variable.states { syntax.has_no_note(state) }
+}
+
 pub fn read(source: Str) -> Network {
+  // In the name of a choice, chance, cost, option or outcome, each # has a digit right after it.
+  claim if succeeds {
+    result.variables.all(has_no_note) and result.costs.all(cost => syntax.has_no_note(cost.name))
+  }
+
   // No two costs have the same name.
   claim if succeeds {
     every late, cost in result.costs {

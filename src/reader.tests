@@ -159,3 +159,33 @@ test "any other line that begins with 'given' or 'knows' keeps its meaning" {
   expect refusal("choice road: given up, open\n  given up")
     == "2: there's no choice or chance called 'up'"
 }
+
+test "any name in any heading is kept whole if each # numbers something, or else refused there" {
+  good = ["#0", "#9", " #3", "#12 more ideas", " #1#2"]
+  bad = ["#", "#a", " #TODO", "# later", "##3", " #-1", "#/", "#٣", "#３", "#\u{a0}3", "#1 #x"]
+  at = each(0..16)
+  name = "x{(good[..] + bad)[at]}"
+  entry = each(
+    "choice {name}: a, b",
+    "choice road: {name}, b",
+    "choice road: a, {name} # why",
+    "chance {name}: a, b\n  a",
+    "chance wind: {name}, b\n  b",
+    "chance wind: a, {name}\n  a",
+    "cost {name}\n  1",
+  )
+
+  parsed = read(slab + entry) catch mistake {
+    expect at >= good.size and mistake.line == 3 and mistake.message.contains("To write a comment")
+    return
+  }
+
+  names = parsed.variables.flat_map(variable => variable.states + [variable.name])
+  expect at < good.size and (names + parsed.costs.map(cost => cost.name)).has(name)
+}
+
+test "a note is refused as one, even if it has a comma or a colon" {
+  heading = each("cost fee #ask Jo, or Al", "cost fee #TODO: ask", "choice road: a, b #TODO: ask")
+  expect read(slab + heading) fails Mistake { line: 3, .. }
+  expect refusal(slab + heading).contains("To write a comment")
+}

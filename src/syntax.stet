@@ -97,6 +97,13 @@ fn Entry.add_detail(edit self, line: Line) {
   list = Line { number: line.number, text }
 }
 
+// Each # has a digit right after it, as in "path #3", so it wasn't meant to begin a comment.
+pub spec fn has_no_note(name: Str) -> Bool {
+  every at, byte in name.bytes {
+    if byte == '#' { at + 1 < name.size and '0' <= name[at + 1] <= '9' }
+  }
+}
+
 // Checks a name that was written on this line.
 pub fn Line.name(self, written: Str) -> Text {
   name = written.trim()
