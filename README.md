@@ -52,7 +52,12 @@ A network named `-` is read from standard input. The exit code is 1 for a mistak
 - There can be any number of costs, which are added up. A negative cost is a gain. Each needs a name
   that no other cost has, though a choice or a chance may have it.
 - `title` and `unit` are optional. Names can have spaces, but no commas or colons.
-- A `#` begins a comment, so an option or outcome can't begin with one. Write `path #3`, not `#3`.
+- A `#` begins a comment if it starts a line, or has a space on each side: `open # add an escort`.
+- In the name of a choice, chance, cost, option or outcome, each `#` needs a digit from 0 to 9 right
+  after it, as in `path #3`. So `open #TODO` and `open# later` are refused. A note that begins with
+  a digit isn't caught: `#2 more ideas` is still part of a name.
+- An option or outcome can't begin with `#`, since its row would be a comment. Write `path #3`, not
+  `#3`.
 
 It's meant for small networks, as it walks every possible path. Four million take about 15 seconds
 if most of the tree is shared. Half a million with little to share take 2 to 4 GB of memory.
@@ -133,6 +138,7 @@ the network and the options, and writing every outline, report and picture.
 
 Proved, for every network that's accepted:
 - No two costs have the same name.
+- In the name of a choice, chance, cost, option or outcome, each `#` has a digit right after it.
 - Adding, subtracting, multiplying, dividing and comparing fractions is exact.
 - Every choice and chance comes once in the order of events. Before a choice come just the earlier
   choices, and what it or they are listed as knowing. That includes all that limits its options.

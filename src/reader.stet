@@ -66,6 +66,12 @@ fn set_once(edit setting: Text?, entry: Entry) {
 }
 
 fn declare_variables(entries: [Entry]) -> List<Declared> {
+  claim if succeeds {
+    every own in result {
+      syntax.has_no_note(own.name) and every state in own.states { syntax.has_no_note(state) }
+    }
+  }
+
   var declared = List<Declared>()
   for entry in entries {
     if entry.keyword is not :choice | :chance { continue }

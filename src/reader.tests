@@ -89,13 +89,13 @@ fn Network.tables(self) -> (List<Kind>, List<Cost>) {
 test "whatever an option or outcome is called, it means the same in every row or is refused" {
   start = each("", "#", "# ", "path ", "given ", "knows ", "cost ", "1/2 ", "*", "-")
   name = "{start}{each("a", "#", "3", "#3", "a #", "a#")}"
+  is_allowed = name != "a" and not name.starts_with("#") and not name.replace("#3", "").has('#')
   named = read(network_naming(name, "a")) catch mistake {
-    expect mistake.line == 1
-    expect name == "a" or name.starts_with("#") or name.ends_with(" #")
+    expect mistake.line == 1 and not is_allowed
     return
   }
 
-  expect named.tables() == read(network_naming("x", "y")).tables()
+  expect is_allowed and named.tables() == read(network_naming("x", "y")).tables()
 }
 
 test "whichever entry is pasted again, and wherever, it's refused at the later heading" {

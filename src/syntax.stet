@@ -106,14 +106,27 @@ pub spec fn has_no_note(name: Str) -> Bool {
 
 // Checks a name that was written on this line.
 pub fn Line.name(self, written: Str) -> Text {
+  claim if succeeds { has_no_note(result) }
+
   name = written.trim()
   if name.is_empty() { fail @mistake("a name is missing") }
+  for at, byte in name.bytes {
+    if byte == '#' and name.get(at + 1) is not some('0'..='9') {
+      fail @mistake(
+        "'{name}' can't be a name, since a # in one needs a digit right after it."
+          + " To write a comment, put a space on each side of the #"
+      )
+    }
+  }
+
   if name == "*" or name.has(',') or name.has(':') { fail @mistake("'{name}' can't be a name") }
   name
 }
 
 // Reads different names with commas between them.
 pub fn Line.names(self, written: Str) -> List<Text> {
+  claim if succeeds { result.all(name => has_no_note(name)) }
+
   var names = List<Text>()
   for part in written.split(',') {
     name = @name(part)
