@@ -1,7 +1,7 @@
 # Notes
 
 ## Open questions about the spec
-- Should `--places N` ever give more than N places? The ticket has N stand in for the usual two or four, which are the fewest that are used, so N is taken as the fewest too. Rule 8 needs that for endings. It's also kept for an option that would look tied, and for flips' labels that would look alike.
+None.
 
 ## Rules that must always hold
 1. No choice depends on something that hasn't been observed yet.

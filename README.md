@@ -105,7 +105,8 @@ cost:
   one number gets no range.
 
 It takes about three times as long as the tree. Every plan is written out in full, so many
-observations make a lot of output: ten different pits give a thousand plans and 35 MB of text.
+observations make a lot of output: ten different pits give a thousand plans and 35 MB of text, or
+a chart of about 140 MB.
 
 ## Choosing the decimal places
 
