@@ -24,6 +24,7 @@ None.
 - The forecaster never forgets. Choices are made in the order that they're listed, and each one knows the earlier choices and all that they knew.
 - Any identical remainder of the tree is shared, from a final cost up to a whole run of forks with the same branches, chances and costs. Two forks that only cost the same stay apart.
 - There's no limit on a network's size. Each chance with two possible outcomes doubles the time, even one that affects nothing, so about 30 of them run for many minutes without warning.
+- A cause that many observations share takes about as long wherever it's listed. Its place still sets the order of the hidden forks and the `Reversed` lines.
 - Every cost that's shown is a total, which includes what was spent on the way there.
 - An outcome that can't happen has no branch. A chance whose outcomes all lead to the identical remainder has no fork, but a choice with one option is still shown.
 - A fork's branches are in the order of its heading, however a row lists them.

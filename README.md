@@ -62,6 +62,13 @@ A network named `-` is read from standard input. The exit code is 1 for a mistak
 It's meant for small networks, as it walks every possible path. Four million take about 15 seconds
 if most of the tree is shared. Half a million with little to share take 2 to 4 GB of memory.
 
+A network with few paths can still be slow in these ways:
+- **Tangled evidence.** Before it takes a branch, it searches for hidden causes that could explain
+  what's been seen. A few shared causes, such as a radio or a storm, are quick wherever they're
+  listed. But if many observations each rule out mixes of several overlapping causes, the time can
+  grow with the square of the number of paths, and depends on how the chances are listed. Seventeen
+  reports that each tell whether an odd number of four slabs are weak take about 15 seconds.
+
 ## Moving one number
 
 How likely must a weak slab be before we close? `--vary LINE` moves one number in that line's row,
@@ -179,6 +186,8 @@ Only tested:
   leaves out no possible option or outcome. Every node is compared with a model, on random networks
   with up to eight events, four choices, observations with two or three outcomes, fractional costs
   and overlapping `*` rows. Networks with up to 2,500 plans are also compared with every plan.
+- That looking ahead rules out just the branches that can't happen, and is quick for causes that
+  many observations share, in random orders.
 - Reading a network, accepting a sound one, and refusing a faulty one at the line at fault, such as
   a table with a gap or a choice that knows its own consequences.
 - That `--out` never overwrites the network, and that a failed run leaves the old picture alone.

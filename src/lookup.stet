@@ -23,6 +23,34 @@ pub fn Table.at(self, states: [Size]) -> read T {
   row.value
 }
 
+// Variables whose states are enough to pick the row that `at` does: those that the row names, and
+// one that stops each row above it.
+pub fn Table.deciders(self, states: [Size]) -> List<Size> {
+  var found = List<Size>()
+  for row in @rows {
+    if row.first_miss(@given, states) is some(variable) {
+      found.push_unique(variable)
+      continue
+    }
+
+    for column, variable in @given {
+      if row.pattern[column] is not none { found.push_unique(variable) }
+    }
+
+    break
+  }
+
+  found
+}
+
+fn Row.first_miss(self, given: [Size], states: [Size]) -> Size? {
+  for column, variable in given {
+    if not @accepts(column, states[variable]) { return variable }
+  }
+
+  none
+}
+
 // The position of the row that was written on this line.
 pub fn Table.row_on(self, line: Int) -> Size? { @rows.find_where(row => row.line == line) }
 

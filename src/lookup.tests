@@ -52,7 +52,14 @@ test "any table agrees with trying each combination against each row" (seed: u64
 
   tried = table_of([0, 1, 2], patterns)
   for at, winner in winners {
-    if winner is some(row) { expect tried.at(combinations[at]) == row }
+    row = winner else continue
+    states = combinations[at]
+    expect tried.at(states) == row
+
+    deciders = tried.deciders(states)
+    for other, alike in combinations {
+      if deciders.all(id => alike[id] == states[id]) { expect winners[other] == row }
+    }
   }
 
   if winners.find_where(winner => winner is none) is some(gap) {
