@@ -50,8 +50,9 @@ pub fn Walk.enter(edit self, step: Size, state: Size) -> Fraction? {
 
 // `numbers` is the walk's network, or one that differs from it only in its chances and amounts.
 pub fn Walk.listed_chance(self, numbers: Network, step: Size) -> Fraction {
-  var product = fraction.whole(1)
-  for id in @counted_at[step] { product = product.times(chance_of(numbers, id, @states)) }
+  [first, ..] = @counted_at[step] else return fraction.whole(1)
+  var product = copy chance_of(numbers, first, @states)
+  for id in @counted_at[step][1..] { product = product.times(chance_of(numbers, id, @states)) }
   product
 }
 
