@@ -613,3 +613,35 @@ test "a # is still fine before a digit, and in a title, a unit or a comment" wit
       """,
   )
 }
+
+// Just one of 30 chances happens, and the cost has a row for each, from the last to the first.
+fn wide_table() -> Text {
+  numbers = List.filled_by(30, at => at + 1)
+  var network = "chance where: {numbers.map(number => "p{number}").join(", ")}\n"
+  network += "  {numbers.map(number => "1/30 p{number}").join(", ")}\n"
+  for number in numbers {
+    network += "chance h{number}: y, n\n  given where\n  p{number}: y\n  *: n\n"
+  }
+
+  network += "cost c\n  given {numbers.map(number => "h{number}").join(", ")}\n"
+  for number in reverse numbers {
+    network += "  {numbers.map(other => if other == number { "y" } else { "*" }).join(", ")}"
+    network += ": {number}\n"
+  }
+
+  network
+}
+
+test "a wide table is accepted at once, with its rows from the last column to the first"
+    with scenarios {
+  var outline = "Lowest expected cost: 15.5\n\nwhere: 15.5\n"
+  for number in 1..30 { outline += "├─ 1/30 p{number} → {number}\n" }
+  expect_report("{wide_table()}  {"*, ".repeat(29)}*: 0\n", "", "{outline}└─ 1/30 p30 → 30\n")
+}
+
+test "a wide table's missing row is named at once" with scenarios {
+  with_tool(() => {
+    expect outline_of(wide_table())
+      == refused(1, "line 123: this cost has no row for '{"n, ".repeat(29)}n'")
+  })
+}
