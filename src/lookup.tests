@@ -32,8 +32,8 @@ test "a wide table is checked without trying every combination" {
 
 test "any table agrees with trying each combination against each row" (seed: u64) {
   var rng = random.new(seed), patterns = List<List<Size?>>(), combinations: List<List<Size>> = [[]]
-  sizes: List<Size> = [2, 3, 2]
-  for _ in 0..rng.below(8) {
+  sizes: List<Size> = each([2, 3, 2], [2, 2, 1, 2, 3, 2])
+  for _ in 0..rng.below(3 * sizes.size) {
     var pattern = List<Size?>()
     for size in sizes {
       pattern.push(if rng.below(5) < 3 { none } else { rng.below(size) })
@@ -50,7 +50,7 @@ test "any table agrees with trying each combination against each row" (seed: u64
     patterns.find_where(pattern => every at, state in states { (pattern[at] else state) == state })
   })
 
-  tried = table_of([0, 1, 2], patterns)
+  tried = table_of(List.filled_by(sizes.size, id => id), patterns)
   for at, winner in winners {
     row = winner else continue
     states = combinations[at]
@@ -70,4 +70,60 @@ test "any table agrees with trying each combination against each row" (seed: u64
   } else {
     expect tried.flaw(sizes) is none
   }
+}
+
+// Forty columns each have a row that names one of their states, and the rows are shuffled. They may
+// all name a state of one more column, which can be anywhere.
+data Wide { sizes: List<Size>, patterns: List<List<Size?>>, first_gap: List<Size> }
+
+fn random_wide(size: Size, has_shared_column: Bool, edit rng: random.Rng) -> Wide {
+  named = List<Size>.filled_by(40, _ => rng.below(size))
+  var wide = Wide {
+    sizes: named.map(_ => size),
+    patterns: List.filled_by(named.size, own => {
+      List<Size?>.filled_by(named.size, column => if column == own { named[own] } else { none })
+    }),
+    first_gap: named.map(state => if state == 0 { 1 } else { 0 }),
+  }
+
+  rng.shuffle(edit wide.patterns)
+  if has_shared_column {
+    (at, state) = (rng.below(named.size + 1), rng.below(2))
+    wide.sizes.insert(at, 2)
+    for edit pattern in wide.patterns { pattern.insert(at, state) }
+    wide.first_gap.insert(at, 0)
+
+    var other_gap = List<Size>.filled(wide.sizes.size, 0)
+    other_gap[at] = 1 - state
+    if other_gap < wide.first_gap { wide.first_gap = other_gap }
+  }
+
+  wide
+}
+
+fn Wide.flaw_with(self, patterns: [List<Size?>]) -> Flaw? {
+  table_of(List.filled_by(@sizes.size, id => id), patterns).flaw(@sizes)
+}
+
+// Trying every combination would take far longer than a test may.
+test "in any order, a wide table's rows are accepted or refused at once" (seed: u64) {
+  var rng = random.new(seed)
+  wide = random_wide(each(2, 3), each(false, true), edit rng)
+  stars = List<Size?>.filled(wide.sizes.size, none)
+  expect wide.flaw_with(wide.patterns) == :gap(wide.first_gap)
+  expect wide.flaw_with(wide.patterns + [stars]) is none
+
+  var repeated = wide.patterns + [stars]
+  at = 1 + rng.below(repeated.size)
+  repeated.insert(at, copy repeated[rng.below(at)])
+  expect wide.flaw_with(repeated) == :unused_row(at)
+}
+
+test "a wide table may spell out its last combination, in any row" (seed: u64) {
+  var rng = random.new(seed)
+  wide = random_wide(2, false, edit rng)
+  var full = copy wide.patterns
+  full.insert(rng.below(full.size + 1), wide.first_gap.map(state => some(state)))
+  expect wide.flaw_with(full) is none
+  expect wide.flaw_with(full + [List.filled(wide.sizes.size, none)]) == :unused_row(full.size)
 }

@@ -11,9 +11,9 @@ fn both(name: Str, causes: Str) -> Text { effect(name, causes, ["y, y: y", "*, *
 fn same(name: Str, cause: Str) -> Text { effect(name, cause, ["y: y", "n: n"]) }
 
 // How the storms and its own slab decide whether a path slides.
-type Link = direct | by_region | either_storm | through_wind | through_slide | by_luck
+type Link = direct | by_region | either_storm | through_wind | through_slide | by_luck | wide_table
 
-fn path_entries(link: Link, at: Int) -> List<Text> {
+fn path_entries(link: Link, at: Int, count: Size) -> List<Text> {
   (slab, path) = ("slab {at}", "path {at}")
   match link {
     :direct => [both(path, "storm 0, {slab}")]
@@ -24,6 +24,11 @@ fn path_entries(link: Link, at: Int) -> List<Text> {
     :through_wind => [same("wind {at}", "storm 0"), both(path, "wind {at}, {slab}")]
     :through_slide => [both("slide {at}", "storm 0, {slab}"), same(path, "slide {at}")]
     :by_luck => [effect(path, "storm 0, {slab}", ["y, y: 1/2 y, 1/2 n", "*, *: n"])]
+    :wide_table => {
+      slabs = List.filled_by(count, other => "slab {other}").join(", ")
+      own = List.filled_by(count, other => if other == at { "y" } else { "*" }).join(", ")
+      [effect(path, "{slabs}, storm 0", ["{own}, y: y", "{"*, ".repeat(count)}*: n"])]
+    }
   }
 }
 
@@ -31,7 +36,7 @@ type Listing = storms_last | shuffled
 
 fn storm_network(count: Size, link: Link, listing: Listing, edit rng: random.Rng) -> Text {
   var slabs = List.filled_by(count, at => coin("slab {at}"))
-  var effects = List.filled_by(count, at => path_entries(link, at)).join([])
+  var effects = List.filled_by(count, at => path_entries(link, at, count)).join([])
   var seen = List.filled_by(count, at => "path {at}")
   rng.shuffle(edit slabs)
   rng.shuffle(edit effects)
