@@ -19,6 +19,7 @@ None.
 13. `--places` changes only how costs are written. The forks, chances, chosen options, ties and ranges are the same with it as without.
 14. A cost without ≈ is exact. One with ≈ is the exact cost, rounded once, to the places that it shows.
 15. No accepted name has a # without a digit directly after it.
+16. A table with a missing row, or with a row that can never match first, is refused.
 
 ## Other rules that a user would notice
 - The forecaster never forgets. Choices are made in the order that they're listed, and each one knows the earlier choices and all that they knew.
@@ -33,7 +34,7 @@ None.
 - A rounded number begins with ≈ and shows all of its places, and a half rounds to even. With no places it has no point, and one that rounds to zero has no sign. A node's tooltip has its exact cost.
 - Costs are rounded to the fewest decimal places, two or more (N or more with `--places N`), at which no option that isn't cheapest rounds like its choice, and no two different endings round alike. That one count serves the whole tree and the lowest expected cost. A fork's cost may still round like another fork's or an ending's.
 - Percentages have up to one decimal place, or more if they'd look like 0 or 100.
-- A table needs a row even for a combination that can't happen, and a row that can never match first is refused.
+- A table needs a row even for a combination that can't happen. A missing row is reported before a useless one. The refusal names the first missing combination, in the order of the `given` line and the headings, or else the topmost useless row.
 - A name that breaks rule 15 is refused at its heading, with how to write a comment. One in a `given` line, a `knows` line or a choice's list of options gets the same message, at that line. A title or a unit may have any #.
 - Lines end with LF or CR LF. Any other line break, such as a lone CR, is refused, even in a comment.
 - What a choice can't know is refused at its `knows` line, and what it's `given` without knowing at its `given` line. A circle of influences and a table with a missing row are refused at a heading.

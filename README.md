@@ -68,6 +68,10 @@ A network with few paths can still be slow in these ways:
   listed. But if many observations each rule out mixes of several overlapping causes, the time can
   grow with the square of the number of paths, and depends on how the chances are listed. Seventeen
   reports that each tell whether an odd number of four slabs are weak take about 15 seconds.
+- **Tangled tables.** Each table is checked for a missing or useless row. A wide one is quick, in
+  any order, if each column has a value that only `*` covers. But each column whose values are all
+  named, in rows that are mostly `*`, can double the time, or worse. A table with 26 such columns
+  of two values can take half a minute, even if few of its combinations can happen.
 
 ## Moving one number
 
@@ -189,7 +193,8 @@ Only tested:
 - That looking ahead rules out just the branches that can't happen, and is quick for causes that
   many observations share, in random orders.
 - Reading a network, accepting a sound one, and refusing a faulty one at the line at fault, such as
-  a table with a gap or a choice that knows its own consequences.
+  a table with a gap or a choice that knows its own consequences. Small random tables are compared
+  with trying every combination, and wide ones are checked with their rows shuffled.
 - That `--out` never overwrites the network, and that a failed run leaves the old picture alone.
 - The outline and the picture, which tests read back and compare with the tree. They see that each
   line reaches the right node, that chances total one, that just the cheapest options are thick,

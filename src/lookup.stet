@@ -54,36 +54,81 @@ fn Row.first_miss(self, given: [Size], states: [Size]) -> Size? {
 // The position of the row that was written on this line.
 pub fn Table.row_on(self, line: Int) -> Size? { @rows.find_where(row => row.line == line) }
 
-// `sizes` says how many states each column has.
+// `sizes` says how many states each column has. A gap is reported before an unused row, and either
+// is the first of its kind.
 pub fn Table.flaw(self, sizes: [Size]) -> Flaw? {
-  var is_used = List.filled(@rows.size, false)
+  patterns = @rows.map(row => row.pattern[..])
+  ends = patterns.map(pattern => (pattern.find_last_where(state => state is not none) else -1) + 1)
+  grid = Grid { sizes, patterns, ends }
   all_rows = List.filled_by(@rows.size, row => row)
-  if @find_gap(sizes, [], all_rows, edit is_used) is some(states) { return :gap(states) }
+  if grid.has_gap(0, all_rows) { return :gap(grid.first_gap(all_rows)) }
 
+  var is_used = List.filled(@rows.size, false)
+  grid.mark_used(0, all_rows, all_rows, edit is_used)
   :unused_row(@rows[try is_used.find(false)].line)
 }
 
-// Tries the combinations that begin with `prefix`, which the rows in `candidates` match, and marks
-// each row that wins. It stops at a row that matches all the rest, so a wide table stays cheap.
-fn Table.find_gap(
-  self,
-  sizes: [Size],
-  prefix: [Size],
-  candidates: [Int],
-  edit is_used: [Bool],
-) -> List<Size>? {
-  column = prefix.size
-  first = candidates.first() else return prefix + List<Size>.filled(sizes.size - column, 0)
-  if @rows[first].pattern[column..].all(state => state is none) {
-    is_used[first] = true
-    return none
+// A table's patterns, which are checked a column at a time. Each method's `rows` are those that
+// match the states before its `column`, in order. A row has only stars from its column in `ends`.
+type Grid { sizes: [Size], patterns: List<[Size?]>, ends: List<Int> }
+
+fn Grid.matching(self, column: Size, state: Size, rows: [Int]) -> List<Int> {
+  rows.filter(row => (@patterns[row][column] else state) == state)
+}
+
+// A state that none of the rows names. Only their stars match it, and those match every state. So
+// it's the one place to look for a gap, or for a win by a row with a star.
+fn Grid.unnamed_state(self, column: Size, rows: [Int]) -> Size? {
+  var is_named = List.filled(@sizes[column], false)
+  for row in rows {
+    if @patterns[row][column] is some(state) { is_named[state] = true }
   }
 
-  for state in 0..sizes[column] {
-    matching = candidates.filter(row => @rows[row].accepts(column, state))
-    gap = @find_gap(sizes, prefix + [state], matching, edit is_used)
-    if gap is not none { return gap }
+  is_named.find(false)
+}
+
+fn Grid.has_gap(self, column: Size, rows: [Int]) -> Bool {
+  if rows.is_empty() { return true }
+  if rows.any(row => @ends[row] <= column) { return false }
+  if @unnamed_state(column, rows) is some(state) { return @has_gap_under(column, state, rows) }
+
+  any state in 0..@sizes[column] { @has_gap_under(column, state, rows) }
+}
+
+fn Grid.has_gap_under(self, column: Size, state: Size, rows: [Int]) -> Bool {
+  @has_gap(column + 1, @matching(column, state, rows))
+}
+
+// There has to be a gap.
+fn Grid.first_gap(self, take rows: List<Int>) -> List<Size> {
+  var states = List<Size>()
+  for column in 0..@sizes.size {
+    var state: Size = 0
+    while not @has_gap_under(column, state, rows) { state += 1 }
+    rows = @matching(column, state, rows)
+    states.push(state)
   }
 
-  none
+  states
+}
+
+// Marks those of `asked` that are the first match for some combination. They're among `rows`.
+fn Grid.mark_used(self, column: Size, rows: [Int], asked: [Int], edit is_used: [Bool]) {
+  // No row can win below one that matches all the rest.
+  full = rows.first_where(row => @ends[row] <= column)
+  doubted = asked.filter(row => not is_used[row] and row <= (full else row))
+  last = doubted.last() else return
+  if full == rows[0] {
+    is_used[last] = true
+    return
+  }
+
+  rivals = rows[..rows.partition_point(row => row <= last)]
+  unnamed = @unnamed_state(column, rivals)
+  for state in 0..@sizes[column] {
+    hopeful = doubted.filter(row => (@patterns[row][column] else unnamed else state) == state)
+    if hopeful.is_empty() { continue }
+
+    @mark_used(column + 1, @matching(column, state, rivals), hopeful, edit is_used)
+  }
 }
