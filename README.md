@@ -52,7 +52,7 @@ A network named `-` is read from standard input. The exit code is 1 for a mistak
 - There can be any number of costs, which are added up. A negative cost is a gain. Each needs a name
   that no other cost has, though a choice or a chance may have it.
 - `title` and `unit` are optional. Names can have spaces, but no commas or colons.
-- A `#` begins a comment if it starts a line, or has a space on each side: `open # add an escort`.
+- A `#` begins a comment if it starts a line, or stands alone, as in `open # add an escort`.
 - In the name of a choice, chance, cost, option or outcome, each `#` needs a digit from 0 to 9 right
   after it, as in `path #3`. So `open #TODO` and `open# later` are refused. A note that begins with
   a digit isn't caught: `#2 more ideas` is still part of a name.
@@ -67,7 +67,7 @@ A network with few paths can still be slow in these ways:
   what's been seen. A few shared causes, such as a radio or a storm, are quick wherever they're
   listed. But if many observations each rule out mixes of several overlapping causes, the time can
   grow with the square of the number of paths, and depends on how the chances are listed. Seventeen
-  reports that each tell whether an odd number of four slabs are weak take about 15 seconds.
+  slabs take about 15 seconds, if 17 reports each tell whether an odd number of some four are weak.
 - **Tangled tables.** Each table is checked for a missing or useless row. A wide one is quick, in
   any order, if each column has a value that only `*` covers. But each column whose values are all
   named, in rows that are mostly `*`, can double the time, or worse. A table with 26 such columns
