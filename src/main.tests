@@ -6,6 +6,11 @@ pub const pit: Str = embed "../examples/pit.txt"
 pub const road = "choice road: closed, open\ncost delay\n  given road\n  closed: 40\n  open: 0\n"
 const road_outline = "Lowest expected cost: 0\n\nroad: 0\n├─ closed → 40\n└━ open (best) → 0\n"
 
+// If a picture is meant to change, save the command's new output over its file, and look at it.
+const tie: Str = embed "../examples/tie.txt"
+const tie_tree: Str = embed "../test/pictures/tie_tree.svg"
+const pit_chart: Str = embed "../test/pictures/pit_chart.svg"
+
 // The machine starts with two files, "road" and "saved".
 pub fn with_tool(scene: fn()) {
   scenarios.run(main, autostart: false, files: [("road", road), ("saved", "old")], scene)
@@ -54,6 +59,15 @@ test "the chart is printed or saved, but never over the network" with scenarios 
     expect run_command("road {options} -o saved") == CommandResult {}
     expect read_file("saved") == picture
     expect run_command("road {options} -o road") == refused(2, "--out would overwrite the network")
+  })
+}
+
+test "a whole tree and a whole chart are drawn as their saved pictures are" with scenarios {
+  with_tool(() => {
+    write_file("tie", tie)
+    write_file("pit", pit)
+    expect run_command("tie") == CommandResult { stdout: tie_tree }
+    expect run_command("pit --vary 7 --outcome weak") == CommandResult { stdout: pit_chart }
   })
 }
 
