@@ -40,3 +40,30 @@ pub fn Variable.knows(self) -> [Size] {
     :choice(_, knows) => knows
   }
 }
+
+pub fn Network.chances_of(self, id: Size) -> read Table<List<Fraction>> {
+  :chance(chances) = @variables[id].kind else panic("a choice has no chances")
+  chances
+}
+
+// What a chance's table lists for its own state, given the states of its causes. `states` is
+// indexed by variable.
+pub fn Network.chance_at(self, id: Size, states: [Size]) -> read Fraction {
+  @chances_of(id).at(states)[states[id]]
+}
+
+// Lists for each step the chances whose tables can first be looked up there. `order` may leave out
+// variables that don't influence the rest.
+pub fn Network.chances_by_step(self, order: [Size]) -> List<List<Size>> {
+  var counted_at = List<List<Size>>.filled(order.size, [])
+  for id in order {
+    variable = @variables[id]
+    if variable.is_choice() { continue }
+
+    step = order.find_last_where(other => other == id or variable.given().has(other))
+      else panic("the order has this variable")
+    counted_at[step].push(id)
+  }
+
+  counted_at
+}

@@ -1,5 +1,6 @@
 import random
 import ./reader
+import ./timeline
 
 fn coin(name: Str) -> Text { "chance {name}: y, n\n  1/2 y, 1/2 n\n" }
 
