@@ -10,14 +10,13 @@ pub type Flaw =
   | gap(states: List<Size>)  // No row matches these states of the columns.
   | unused_row(line: Int)    // The rows above this one match all that it does.
 
-fn Row.accepts(self, column: Int, state: Size) -> Bool {
-  @pattern[column] is none or @pattern[column] == state
-}
+// A cell of a pattern accepts the state that it names, and a star accepts any.
+fn accepts(cell: Size?, state: Size) -> Bool { cell is none or cell == state }
 
 // `states` has the state of each variable in the network. The table mustn't have a gap.
 pub fn Table.at(self, states: [Size]) -> read T {
   row = @rows.first_where(row => {
-    every column, variable in @given { row.accepts(column, states[variable]) }
+    every column, variable in @given { accepts(row.pattern[column], states[variable]) }
   }) else panic("a table with a gap is refused when it's read")
 
   row.value
@@ -45,7 +44,7 @@ pub fn Table.deciders(self, states: [Size]) -> List<Size> {
 
 fn Row.first_miss(self, given: [Size], states: [Size]) -> Size? {
   for column, variable in given {
-    if not @accepts(column, states[variable]) { return variable }
+    if not accepts(@pattern[column], states[variable]) { return variable }
   }
 
   none
@@ -63,9 +62,9 @@ pub fn Table.flaw(self, sizes: [Size]) -> Flaw? {
   all_rows = List.filled_by(@rows.size, row => row)
   if grid.has_gap(0, all_rows) { return :gap(grid.first_gap(all_rows)) }
 
-  var is_used = List.filled(@rows.size, false)
-  grid.mark_used(0, all_rows, all_rows, edit is_used)
-  :unused_row(@rows[try is_used.find(false)].line)
+  var has_won = List.filled(@rows.size, false)
+  grid.mark_winners(0, all_rows, all_rows, edit has_won)
+  :unused_row(@rows[try has_won.find(false)].line)
 }
 
 // A table's patterns, which are checked a column at a time. Each method's `rows` are those that
@@ -73,8 +72,10 @@ pub fn Table.flaw(self, sizes: [Size]) -> Flaw? {
 type Grid { sizes: [Size], patterns: List<[Size?]>, ends: List<Int> }
 
 fn Grid.matching(self, column: Size, state: Size, rows: [Int]) -> List<Int> {
-  rows.filter(row => (@patterns[row][column] else state) == state)
+  rows.filter(row => accepts(@patterns[row][column], state))
 }
+
+fn Grid.has_only_stars_from(self, column: Size, row: Int) -> Bool { @ends[row] <= column }
 
 // A state that none of the rows names. Only their stars match it, and those match every state. So
 // it's the one place to look for a gap, or for a win by a row with a star.
@@ -89,7 +90,7 @@ fn Grid.unnamed_state(self, column: Size, rows: [Int]) -> Size? {
 
 fn Grid.has_gap(self, column: Size, rows: [Int]) -> Bool {
   if rows.is_empty() { return true }
-  if rows.any(row => @ends[row] <= column) { return false }
+  if rows.any(row => @has_only_stars_from(column, row)) { return false }
   if @unnamed_state(column, rows) is some(state) { return @has_gap_under(column, state, rows) }
 
   any state in 0..@sizes[column] { @has_gap_under(column, state, rows) }
@@ -112,23 +113,37 @@ fn Grid.first_gap(self, take rows: List<Int>) -> List<Size> {
   states
 }
 
-// Marks those of `asked` that are the first match for some combination. They're among `rows`.
-fn Grid.mark_used(self, column: Size, rows: [Int], asked: [Int], edit is_used: [Bool]) {
-  // No row can win below one that matches all the rest.
-  full = rows.first_where(row => @ends[row] <= column)
-  doubted = asked.filter(row => not is_used[row] and row <= (full else row))
-  last = doubted.last() else return
-  if full == rows[0] {
-    is_used[last] = true
+// Marks each of the `candidates` that wins, by being the first match for some combination. They're
+// some of `rows`, in order. The other rows only matter as they may match first.
+fn Grid.mark_winners(self, column: Size, rows: [Int], candidates: [Int], edit has_won: [Bool]) {
+  // The top row matches whatever states are to come, so it wins here, and no other can.
+  if @has_only_stars_from(column, rows[0]) {
+    has_won[rows[0]] = true
     return
   }
 
-  rivals = rows[..rows.partition_point(row => row <= last)]
+  undecided = @within_reach(column, rows, candidates).filter(row => not has_won[row])
+  lowest = undecided.last() else return
+  rivals = down_to(lowest, rows)
   unnamed = @unnamed_state(column, rivals)
   for state in 0..@sizes[column] {
-    hopeful = doubted.filter(row => (@patterns[row][column] else unnamed else state) == state)
-    if hopeful.is_empty() { continue }
+    tried = undecided.filter(row => is_worth_trying(@patterns[row][column], state, unnamed))
+    if tried.is_empty() { continue }
 
-    @mark_used(column + 1, @matching(column, state, rivals), hopeful, edit is_used)
+    @mark_winners(column + 1, @matching(column, state, rivals), tried, edit has_won)
   }
+}
+
+// Leaves out the candidates that are below a row with only stars left, which always matches first.
+fn Grid.within_reach(self, column: Size, rows: [Int], candidates: [Int]) -> [Int] {
+  catch_all = rows.first_where(row => @has_only_stars_from(column, row)) else return candidates
+  down_to(catch_all, candidates)
+}
+
+fn down_to(lowest: Int, rows: [Int]) -> [Int] { rows[..rows.partition_point(row => row <= lowest)] }
+
+// Whether to look under this state for a win by a row with this cell. A star has the fewest rivals
+// under an unnamed state, so if there's one, it needn't be tried under any other.
+fn is_worth_trying(cell: Size?, state: Size, unnamed: Size?) -> Bool {
+  if cell is none and unnamed is some(best) { state == best } else { accepts(cell, state) }
 }
