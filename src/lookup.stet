@@ -15,9 +15,8 @@ fn accepts(cell: Size?, state: Size) -> Bool { cell is none or cell == state }
 
 // `states` has the state of each variable in the network. The table mustn't have a gap.
 pub fn Table.at(self, states: [Size]) -> read T {
-  row = @rows.first_where(row => {
-    every column, variable in @given { accepts(row.pattern[column], states[variable]) }
-  }) else panic("a table with a gap is refused when it's read")
+  row = @rows.first_where(row => row.first_miss(@given, states) is none)
+    else panic("a table with a gap is refused when it's read")
 
   row.value
 }
