@@ -74,7 +74,9 @@ fn Lookahead.find_clash(edit self, step: Size, depth: Size) -> Clash? {
     @trial[variable] = state
     if @clashes[variable][state] is some(known) and known.applies(step, @trial) { continue }
 
-    clash = @clash_in_tables(step, depth) else @find_clash(step, depth + 1) else return none
+    clash = clash_in_tables(@source, @causes[step][depth], step, @trial)
+      else @find_clash(step, depth + 1)
+      else return none
 
     // If this cause isn't to blame, its other states would only fail in the same way.
     if not clash.settings.has(Setting { variable, state }) { return clash }
@@ -92,12 +94,12 @@ fn Clash.applies(self, step: Size, trial: [Size]) -> Bool {
 }
 
 // Blames the first table that's counted at this cause and lists a chance of zero, if there is one.
-fn Lookahead.clash_in_tables(self, step: Size, depth: Size) -> Clash? {
-  counted = @causes[step][depth].counted
-  zero = try counted.first_where(id => not @source.chance_at(id, @trial).is_positive())
-  var blamed = @source.chances_of(zero).deciders(@trial)
+// This is the search's busiest loop, and is a little slower as a method.
+fn clash_in_tables(source: Network, cause: Cause, step: Size, trial: [Size]) -> Clash? {
+  zero = try cause.counted.first_where(id => not source.chance_at(id, trial).is_positive())
+  var blamed = source.chances_of(zero).deciders(trial)
   blamed.push(zero)
-  Clash { step, settings: blamed.map(variable => Setting { variable, state: @trial[variable] }) }
+  Clash { step, settings: blamed.map(variable => Setting { variable, state: trial[variable] }) }
 }
 
 // Each state of this variable has just been ruled out. The rest of those clashes make a new one.
