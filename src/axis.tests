@@ -1,6 +1,4 @@
-fn number(text: Str) -> Fraction {
-  fraction.parse(text) else panic("the test's number is valid")
-}
+import ./numbers { number }
 
 fn tick_labels(low: Str, high: Str) -> Text {
   Axis(number(low), number(high)).ticks().map(tick => tick.label).join(" ")

@@ -1,5 +1,7 @@
 import ./dial { Request }
 import ./model { Length }
+import ./moves
+import ./numbers { float }
 import ./reader
 import ./sheet { SeenLabel, SeenLine, Sheet, Spot }
 
@@ -7,23 +9,16 @@ const pit: Str = embed "../examples/pit.txt"
 
 fn swept_from(source: Str, request: Request) -> Sweep { sweep.vary(reader.read(source), request) }
 
-fn float(number: Fraction) -> F64 {
-  text = "{number}"
-  (top, bottom) = text.cut('/')
-  (top.to_float() else panic("it's a number"))
-    / ((bottom else "1").to_float() else panic("it's a number"))
-}
-
 // Turns numbers into pixels, going by an axis's first and last ticks.
 data Ruler { first: F64, first_pixel: F64, pixels_each: F64 }
 
 fn ruler(ticks: [SeenLabel], pixel: fn(SeenLabel) -> Int) -> Ruler {
-  numbers = ticks.map(tick => tick.text.to_float() else panic("a tick is a number"))
+  values = ticks.map(tick => tick.text.to_float() else panic("a tick is a number"))
   length = F64(pixel(ticks[ticks.size - 1]) - pixel(ticks[0]))
   Ruler {
-    first: numbers[0],
+    first: values[0],
     first_pixel: F64(pixel(ticks[0])),
-    pixels_each: length / (numbers[ticks.size - 1] - numbers[0]),
+    pixels_each: length / (values[ticks.size - 1] - values[0]),
   }
 }
 
@@ -141,16 +136,8 @@ test "any number's chart has its lines, tags and marks in the right places" (
   length: Length,
   pick: u16,
 ) {
-  generated = model.generate(seed, length)
-  movables = generated.movables()
-  movable = movables[Int(pick) % movables.size]
-  request = if movable.outcome is some(state) {
-    Request { line: movable.line, outcome: "s{state}" }
-  } else {
-    Request { line: movable.line, from: "-7/3", to: "2" }
-  }
-
-  expect_true_chart(swept_from(generated.source(), request), each(none, 0, 6))
+  (_, swept) = moves.random_sweep(seed, length, pick, "-7/3", "2")
+  expect_true_chart(swept, each(none, 0, 6))
 }
 
 test "the chart names its axes, its flips and the number as written" {
@@ -211,10 +198,10 @@ fn many_ways(count: Int, first: Str, apart: Str) -> Sweep {
   ways = List.filled_by(count, way => "way {way}")
   var source = "chance slide: yes, no\n  1/2 yes, 1/2 no\nchoice road: {ways.join(", ")}\n"
   source += "cost harm\n  given road, slide\n"
-  var flip = fraction.parse(first) else panic("it's a number"), base = fraction.whole(0)
+  var flip = numbers.number(first), base = fraction.whole(0)
   for at, way in ways {
     source += "  {way}, no: {base}\n  {way}, yes: {base.plus(fraction.whole(count / 2 - at))}\n"
-    flip = flip.plus(fraction.parse(apart) else panic("it's a number"))
+    flip = flip.plus(numbers.number(apart))
     base = base.plus(flip)
   }
 

@@ -1,3 +1,4 @@
+import ./numbers { number }
 import ./reader
 
 const snow = """
@@ -19,10 +20,6 @@ const snow = """
     open, yes: 200  # line 16
     *, *: -2.5
   """
-
-fn number(text: Str) -> Fraction {
-  fraction.parse(text) else panic("the test's number is valid")
-}
 
 fn find_in_snow(request: Request) -> Dial { find(reader.read(snow), request) }
 

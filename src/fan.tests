@@ -1,5 +1,6 @@
 import random
 import ./model { Length, Model, World }
+import ./numbers { ratio }
 import ./reader
 import ./tree { Node }
 
@@ -99,10 +100,6 @@ test "the order in which a row lists its options doesn't stop forks from being s
 
   expect solved.tree.nodes.size == 3
   expect solved.after([]).kind == :choice([false, true])
-}
-
-fn ratio(top: Int, bottom: Int) -> Fraction {
-  fraction.parse("{top}/{bottom}") else panic("the model's history is possible")
 }
 
 fn Fan.event_at(self, step: Size) -> Int {

@@ -1,4 +1,4 @@
-fn number(text: Str) -> Fraction { parse(text) else panic("the test's number is valid") }
+import ./numbers { number }
 
 test "every way to write a number gives its lowest terms" {
   expect "{number(each("3/10", "6/20", "0.3", ".30", "30%", "30.0%"))}" == "3/10"

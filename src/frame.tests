@@ -1,9 +1,5 @@
-import ./fraction
+import ./numbers { number }
 import ./sheet { Sheet }
-
-fn number(text: Str) -> Fraction {
-  fraction.parse(text) else panic("the test's number is valid")
-}
 
 fn framed(low: Str, high: Str, name: Str) -> Frame {
   span = Axis(number(low), number(high))

@@ -1,6 +1,4 @@
-fn number(text: Str) -> Fraction {
-  fraction.parse(text) else panic("the test's number is valid")
-}
+import ./numbers { number }
 
 fn line(at_zero: Str, at_one: Str) -> Linear { through(number(at_zero), number(at_one)) }
 

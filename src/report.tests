@@ -1,15 +1,11 @@
 // These tests round in whole numbers, starting from the exact numbers in a report without --places.
-import ./dial { Request }
 import ./model { Length }
-import ./reader
-import ./fraction
+import ./moves
+import ./numbers { number, terms }
 
 // Writes an exact decimal or a fraction as the report should, with this many places.
 fn rewritten(exact: Str, places: Size) -> Text {
-  number = "{fraction.parse(exact) else panic("'{exact}' isn't a number")}"
-  (above, below) = number.cut('/')
-  top = above.to_int() else panic("the model's numbers are small")
-  bottom = (below else "1").to_int() else panic("the model's numbers are small")
+  (top, bottom) = terms(number(exact))
   unit = 10.pow(places)
   count = top.mul_div(unit, bottom, :half_even) else panic("the model's numbers are small")
 
@@ -19,12 +15,12 @@ fn rewritten(exact: Str, places: Size) -> Text {
   while is_exact and digits.ends_with("0") { _ = digits.pop() }
 
   decimal = if digits.is_empty() { units } else { "{units}.{digits}" }
-  if is_exact { decimal } else { "{number} ≈{decimal}" }
+  if is_exact { decimal } else { "{number(exact)} ≈{decimal}" }
 }
 
 // Rewrites each part of "A to B", or a lone number. A rounded one begins with its fraction.
-fn all_rewritten(numbers: Str, places: Size) -> Text {
-  numbers.split_text(" to ").map(number => rewritten(number.cut(' ').0, places)).join(" to ")
+fn all_rewritten(written: Str, places: Size) -> Text {
+  written.split_text(" to ").map(part => rewritten(part.cut(' ').0, places)).join(" to ")
 }
 
 fn due_line(line: Str, number_places: Size, cost_places: Size) -> Text {
@@ -42,16 +38,7 @@ test "places change nothing in any report but its costs, which are rounded once"
   length: Length,
   pick: u16,
 ) {
-  generated = model.generate(seed, length)
-  movables = generated.movables()
-  movable = movables[Int(pick) % movables.size]
-  request = if movable.outcome is some(state) {
-    Request { line: movable.line, outcome: "s{state}" }
-  } else {
-    Request { line: movable.line, from: "-7/3", to: "2.5" }
-  }
-
-  swept = sweep.vary(reader.read(generated.source()), request)
+  (movable, swept) = moves.random_sweep(seed, length, pick, "-7/3", "2.5")
   plain = write(swept)
   for places in 0..=6 {
     number_places = if movable.outcome is none { places } else { 4 }

@@ -1,12 +1,8 @@
 import random
 import ./model { Length, Model, Movable, Moved }
+import ./moves
+import ./numbers { integer, ratio }
 import ./reader
-
-fn ratio(top: Int, bottom: Int) -> Fraction {
-  fraction.parse("{top}/{bottom}") else panic("the test's number is valid")
-}
-
-fn whole_number(text: Str) -> Int { text.to_int() else panic("the model's numbers are small") }
 
 fn indented(swept: Sweep, range: Range) -> List<Text> {
   swept.lines(range).map(line => "{"  ".repeat(line.depth)}{line.text}")
@@ -27,21 +23,14 @@ fn random_trial(seed: u64, length: Length) -> Trial {
   var (low, high) = if movable.outcome is none { (-120, 120) } else { (0, 12) }
   if rng.below(3) == 0 { low += rng.below(high - low) }
   if rng.below(3) == 0 { high -= rng.below(high - low) }
-  request = Request {
-    line: movable.line,
-    outcome: movable.outcome.map(state => "s{state}"),
-    from: "{low}/12",
-    to: "{high}/12",
-  }
-
+  request = moves.request_for(movable, "{low}/12", "{high}/12")
   swept = vary(reader.read(generated.source()), request)
   Trial { generated, movable, from: ratio(low, 12), to: ratio(high, 12), swept }
 }
 
 fn Trial.moved_to(self, number: Fraction) -> Moved {
-  text = "{number}"
-  (top, bottom) = text.cut('/')
-  @generated.moved(@movable, whole_number(top), whole_number(bottom else "1"))
+  (top, bottom) = numbers.terms(number)
+  @generated.moved(@movable, top, bottom)
 }
 
 fn Range.part_way(self, hundredths: Int) -> Fraction {
@@ -72,7 +61,7 @@ fn Model.leads_to(self, lines: [Text], world: [Int], pick: Int, looked_at: [Int]
   if lines.is_empty() { return true }
 
   starts = List.filled_by(lines.size, at => at).filter(at => not lines[at].starts_with(" "))
-  id = whole_number(lines[0].trim_prefix("if ").cut(':').0)
+  id = integer(lines[0].trim_prefix("if ").cut(':').0)
   taken = starts.find_where(at => lines[at].contains(": s{world[id]}")) else return false
   under =
     lines[starts[taken] + 1..(starts.get(taken + 1) else lines.size)].map(line => "{line[2..]}")

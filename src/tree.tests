@@ -1,6 +1,4 @@
-fn number(text: Str) -> Fraction {
-  fraction.parse(text) else panic("the test's number is valid")
-}
+import ./numbers { number }
 
 // Returns a branch to an ending with each of these costs.
 fn Tree.endings(edit self, costs: [Str]) -> List<Branch> {
