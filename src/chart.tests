@@ -1,9 +1,10 @@
+import ./chart_viewer { SeenLabel, SeenLine, Sheet }
 import ./dial { Request }
 import ./model { Length }
 import ./moves
 import ./numbers { float }
 import ./reader
-import ./sheet { SeenLabel, SeenLine, Sheet, Spot }
+import ./svg_text { Spot }
 
 const pit: Str = embed "../examples/pit.txt"
 
@@ -35,7 +36,7 @@ fn Sheet.ticks(self) -> List<SeenLabel> {
 data Plot { seen: Sheet, corners: List<Spot>, across: Ruler, up: Ruler }
 
 fn look_at(swept: Sweep, asked: Size? = none) -> Plot {
-  seen = sheet.read(draw(swept, asked))
+  seen = chart_viewer.read(draw(swept, asked))
   corners = (seen.lines.first_where(line => line.points.size == 3) else panic("it has axes")).points
   ticks = seen.ticks()
   across = ruler(ticks.filter(tick => tick.top > corners[1].y), tick => tick.middle().x)

@@ -2,12 +2,14 @@
 import random
 import ./model { Length }
 import ./reader
-import ./viewer { Color, SeenBranch, SeenNode, Stroke }
+import ./tree_viewer { Color, SeenBranch, SeenNode, Stroke }
 
 const storm: Str = embed "../examples/storm.txt"
 const tie: Str = embed "../examples/tie.txt"
 
-fn look_at(source: Str) -> List<SeenNode> { viewer.look_at(draw(fan.unfold(reader.read(source)))) }
+fn look_at(source: Str) -> List<SeenNode> {
+  tree_viewer.look_at(draw(fan.unfold(reader.read(source))))
+}
 
 // Each branch's name and detail, and whether it's thick.
 fn SeenNode.options(self) -> List<(Text, Text, Bool)> {
@@ -47,7 +49,7 @@ test "a rare event doesn't look impossible" {
 }
 
 test "the places that were asked for change a picture's costs, but no chance or tooltip" {
-  nodes = viewer.look_at(draw(fan.unfold(reader.read(tie)), 0))
+  nodes = tree_viewer.look_at(draw(fan.unfold(reader.read(tie)), 0))
   pit = nodes[nodes[0].branches[1].next]
   expect pit.branches.map(branch => branch.detail)
     == ["5/18 (≈27.8%)", "5/36 (≈13.9%)", "7/12 (≈58.3%)"]
@@ -93,7 +95,7 @@ test "a line runs through the columns that it skips, to its node" {
 test "following the lines of any picture gives back the tree" (seed: u64, length: Length) {
   asked: Size? = each(none, 0, 6)
   solved = fan.unfold(reader.read(model.generate(seed, length).source()))
-  nodes = viewer.look_at(draw(solved, asked))
+  nodes = tree_viewer.look_at(draw(solved, asked))
   places = wording.cost_places(solved, asked)
   expect nodes.size == solved.tree.nodes.size
 

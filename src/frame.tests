@@ -1,5 +1,5 @@
+import ./chart_viewer { Sheet }
 import ./numbers { number }
-import ./sheet { Sheet }
 
 fn framed(low: Str, high: Str, name: Str) -> Frame {
   span = Axis(number(low), number(high))
@@ -10,7 +10,7 @@ fn framed(low: Str, high: Str, name: Str) -> Frame {
 fn Frame.seen(self) -> Sheet {
   var drawn = Canvas()
   corner = @draw(edit drawn)
-  sheet.read(drawn.svg("", corner.x + 1, corner.y))
+  chart_viewer.read(drawn.svg("", corner.x + 1, corner.y))
 }
 
 test "numbers run across and up, past their ticks" {

@@ -3,7 +3,7 @@ import random
 import ./drawing
 import ./outline
 import ./reader
-import ./viewer
+import ./tree_viewer
 
 // Costs are counted in millionths.
 const exact_places = 6
@@ -62,7 +62,7 @@ test "costs of any size get the fewest places that tell endings and options apar
   expect read_number(lines[0].cut_last(' ').1 else "", places) == lowest
 
   picture = drawing.draw(solved, asked)
-  drawn = viewer.look_at(picture).filter(node => node.shape == "ending")
+  drawn = tree_viewer.look_at(picture).filter(node => node.shape == "ending")
   expect drawn.map(node => read_number(node.label, places)).sorted() == due.keys().sorted()
   expect picture.contains(">{lines[0]}<")
 }

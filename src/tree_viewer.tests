@@ -1,5 +1,6 @@
-// Reads a picture back, as someone looking at it would. It only goes by where things are drawn, and
-// shares no code with the program.
+// Reads the tree's picture back, as someone looking at it would. It only goes by where things are
+// drawn, and shares no code with the program.
+import ./svg_text { Spot, attribute, between, pixels, stroke_width }
 
 // A stretch of line from one column to the next. `course` is its SVG path.
 pub data Leg { course: Text, strokes: List<Stroke> = [] }
@@ -23,8 +24,6 @@ pub data SeenNode {
 
 pub fn SeenBranch.is_thick(self) -> Bool { @legs[0].strokes.any(stroke => stroke.is_thick) }
 
-type Spot = (Int, Int)
-
 data Line { points: List<Spot>, leg: Leg }
 
 // `lines` are listed by where they start, and `badges` by the middle of their left side.
@@ -43,7 +42,7 @@ pub fn look_at(svg: Str) -> List<SeenNode> {
     texts = badge.split_text("<text").list()
     SeenNode {
       shape: badge.cut('\'').0,
-      heading: content(between(parts[0], "<text x='{left_of(badge).0}'", "\n")),
+      heading: content(between(parts[0], "<text x='{left_of(badge).x}'", "\n")),
       label: content(texts[1]),
       tooltip: between(badge, "<title>", "<"),
       border: color_of(badge),
@@ -54,10 +53,10 @@ pub fn look_at(svg: Str) -> List<SeenNode> {
 
 // Follows the line that leaves a badge and runs between two labels, until it touches another badge.
 fn Page.follow(self, badge: Str, above: Str, below: Str) -> SeenBranch {
-  (left, middle) = left_of(badge)
-  leaving = @lines[(left + attribute(badge, "width"), middle)].filter(line => {
-    (x, y) = line.points[1]
-    x == attribute(above, "x") and attribute(above, "y") < y < attribute(below, "y")
+  left = left_of(badge)
+  leaving = @lines[Spot { ..left, x: left.x + pixels(badge, "width") }].filter(line => {
+    Spot { x, y } = line.points[1]
+    x == pixels(above, "x") and pixels(above, "y") < y < pixels(below, "y")
   })
 
   [first] = leaving else panic("a branch has one line")
@@ -69,7 +68,7 @@ fn Page.follow(self, badge: Str, above: Str, below: Str) -> SeenBranch {
   }
 
   // A strike begins just below the line that it crosses.
-  is_struck = below.contains(" {first.points[1].1 + 5}l")
+  is_struck = below.contains(" {first.points[1].y + 5}l")
   SeenBranch { name: content(above), detail: content(below), is_struck, legs, next: @badges[end] }
 }
 
@@ -78,9 +77,8 @@ fn Line.end(self) -> Spot { @points[@points.size - 1] }
 fn read_lines(svg: Str) -> List<Line> {
   var legs = Map<Text, Leg>()
   for path in between(svg, "<g fill='none'>\n", "</g>").lines() {
-    course = between(path, " d='", "'")
-    width = between(path, " stroke-width='", "'").to_float() else panic("a width is a number")
-    stroke = Stroke { color: color_of(path), is_thick: width > 3.0 }
+    course = attribute(path, "d")
+    stroke = Stroke { color: color_of(path), is_thick: stroke_width(path) > 3.0 }
     legs.get_or_insert(course, Leg { course }).strokes.push(stroke)
   }
 
@@ -93,8 +91,8 @@ fn points_along(path: Str) -> List<Spot> {
   for move in path[1..].replace("H", "C").split('C') {
     numbers = move.words().map(word => word.to_int() else panic("a path has whole numbers"))
     points.push(match numbers.last_items(2) {
-      [x, y] => (x, y)
-      else => (numbers[0], points[points.size - 1].1)
+      [x, y] => Spot { x, y }
+      else => Spot { x: numbers[0], y: points[points.size - 1].y }
     })
   }
 
@@ -102,11 +100,11 @@ fn points_along(path: Str) -> List<Spot> {
 }
 
 fn left_of(badge: Str) -> Spot {
-  (attribute(badge, "x"), attribute(badge, "y") + attribute(badge, "height") / 2)
+  Spot { x: pixels(badge, "x"), y: pixels(badge, "y") + pixels(badge, "height") / 2 }
 }
 
 fn color_of(element: Str) -> Color {
-  match between(element, " stroke='", "'") {
+  match attribute(element, "stroke") {
     "#a3adb8" => :gray
     "#1660a8" => :blue
     "#d97a06" => :orange
@@ -114,12 +112,4 @@ fn color_of(element: Str) -> Color {
   }
 }
 
-fn between(text: Str, start: Str, end: Str) -> Text {
-  (text.cut_text(start).1 else panic("the picture lacks {start}")).cut_text(end).0
-}
-
 fn content(element: Str) -> Text { between(element, ">", "<") }
-
-fn attribute(element: Str, name: Str) -> Int {
-  between(element, " {name}='", "'").to_int() else panic("{name} isn't a number")
-}

@@ -1,8 +1,8 @@
 // Reads a chart's SVG back as labels, lines and rings. It shares only its guess at a text's width
 // with the program.
 import ./canvas { Font }
-
-pub data Spot { x: Int, y: Int }
+import ./numbers { integer }
+import ./svg_text { Spot, attribute, between, pixels, stroke_width }
 
 // A tag's box is its patch of color, and `color` is then the patch's.
 pub data SeenLabel {
@@ -26,13 +26,13 @@ pub data Sheet {
 }
 
 pub fn read(svg: Str) -> Sheet {
-  var sheet = Sheet { width: number(svg, "width"), height: number(svg, "height") }
+  var sheet = Sheet { width: pixels(svg, "width"), height: pixels(svg, "height") }
   elements = svg.lines()
   for at, element in elements {
     if element.contains("<text") { sheet.labels.push(read_label(element, elements[at - 1])) }
     if element.starts_with("<polyline") { sheet.lines.push(read_line(element)) }
     if element.starts_with("<circle") {
-      sheet.rings.push(Spot { x: number(element, "cx"), y: number(element, "cy") })
+      sheet.rings.push(Spot { x: pixels(element, "cx"), y: pixels(element, "cy") })
     }
   }
 
@@ -42,8 +42,8 @@ pub fn read(svg: Str) -> Sheet {
 fn read_label(element: Str, before: Str) -> SeenLabel {
   text = between(between(element, "<text", "/text>"), ">", "<")
   if before.starts_with("<rect x=") {
-    (left, top) = (number(before, "x"), number(before, "y"))
-    (right, bottom) = (left + number(before, "width"), top + number(before, "height"))
+    (left, top) = (pixels(before, "x"), pixels(before, "y"))
+    (right, bottom) = (left + pixels(before, "width"), top + pixels(before, "height"))
     return SeenLabel {
       text,
       color: attribute(before, "fill"),
@@ -55,7 +55,7 @@ fn read_label(element: Str, before: Str) -> SeenLabel {
     }
   }
 
-  size = number(element, "font-size")
+  size = pixels(element, "font-size")
   font = Font.all.first_where(font => font.size == size) else panic("the font is the canvas's")
   length = font.measure(text)
   behind = match attribute(element, "text-anchor") {
@@ -64,7 +64,7 @@ fn read_label(element: Str, before: Str) -> SeenLabel {
     else => length
   }
 
-  (x, y) = (number(element, "x"), number(element, "y"))
+  (x, y) = (pixels(element, "x"), pixels(element, "y"))
   (left, top, right, bottom) = if element.contains("rotate(-90 {x} {y})") {
     (x - size, y + behind - length, x + size / 4, y + behind)
   } else {
@@ -77,12 +77,12 @@ fn read_label(element: Str, before: Str) -> SeenLabel {
 fn read_line(element: Str) -> SeenLine {
   points = attribute(element, "points").words().map(pair => {
     (x, y) = pair.cut(',')
-    Spot { x: whole(x), y: whole(y else "") }
+    Spot { x: integer(x), y: integer(y else "") }
   })
 
   SeenLine {
     color: attribute(element, "stroke"),
-    width: attribute(element, "stroke-width").to_float() else panic("a width is a number"),
+    width: stroke_width(element),
     is_dashed: attribute(element, "stroke-dasharray") != "none",
     points,
   }
@@ -109,13 +109,3 @@ pub fn Sheet.clashes(self) -> List<Text> {
 
   found
 }
-
-fn between(text: Str, start: Str, end: Str) -> Text {
-  (text.cut_text(start).1 else panic("the chart lacks {start}")).cut_text(end).0
-}
-
-fn attribute(element: Str, name: Str) -> Text { between(element, " {name}='", "'") }
-
-fn whole(text: Str) -> Int { text.to_int() else panic("'{text}' isn't a whole number") }
-
-fn number(element: Str, name: Str) -> Int { whole(attribute(element, name)) }
