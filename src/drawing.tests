@@ -238,17 +238,3 @@ test "the plan stays in color along a lane that it shares with a thick gray line
   expect slab.branches[0].legs[1].strokes
     == [Stroke { color: :gray, is_thick: true }, Stroke { color: :blue, is_thick: false }]
 }
-
-test "a damaged network is drawn, or refused at one of its lines" (position: u16, new_byte: u8?) {
-  var damaged = copy storm.bytes
-  index = Int(position) % damaged.size
-  if new_byte is some(byte) { damaged[index] = byte } else { damaged.truncate(index) }
-
-  source = damaged.utf8_lossy()
-  solved = fan.unfold(reader.read(source)) catch mistake {
-    expect 1 <= mistake.line <= max(source.lines().size, 1)
-    return
-  }
-
-  expect draw(solved).ends_with("</svg>\n")
-}

@@ -7,28 +7,29 @@ import ./tree { Node }
 const storm: Str = embed "../examples/storm.txt"
 
 // Follows the branches with these names from the root.
-fn Fan.after(self, path: [Str]) -> Node {
-  var id = @root
+pub fn node_after(solved: Fan, path: [Str]) -> Node {
+  var id = solved.root
   for name in path {
-    node = @tree.nodes[id]
-    branch = node.branches.first_where(branch => @steps[node.step].states[branch.state] == name)
-      else panic("the test's path exists")
+    node = solved.tree.nodes[id]
+    branch = node.branches.first_where(
+      branch => solved.steps[node.step].states[branch.state] == name
+    ) else panic("the test's path exists")
     id = branch.next
   }
 
-  @tree.nodes[id]
+  solved.tree.nodes[id]
 }
 
-fn chances(node: Node) -> Text {
+pub fn chances(node: Node) -> Text {
   if node.kind is :chance(list) { "{list}" } else { "none" }
 }
 
 // These numbers were worked out by hand.
 test "the pit's evidence is reversed into the chance of a weak slab" {
   solved = unfold(reader.read(storm))
-  expect chances(solved.after(["dig a pit"])) == "[11/40, 29/40]"
-  expect chances(solved.after(["dig a pit", "propagates", "open"])) == "[8/11, 3/11]"
-  expect chances(solved.after(["dig a pit", "holds", "open"])) == "[2/29, 27/29]"
+  expect chances(node_after(solved, ["dig a pit"])) == "[11/40, 29/40]"
+  expect chances(node_after(solved, ["dig a pit", "propagates", "open"])) == "[8/11, 3/11]"
+  expect chances(node_after(solved, ["dig a pit", "holds", "open"])) == "[2/29, 27/29]"
   expect solved.steps.map(step => step.role)
     == [:choice, :observed, :observed, :choice, :hidden, :hidden]
   expect solved.steps.map(step => step.evidence.join(", "))
@@ -56,31 +57,10 @@ test "a report of what has already been seen isn't named as evidence" {
 
 test "digging beats waiting, which beats closing" {
   solved = unfold(reader.read(storm))
-  expect "{solved.after(["close now"]).cost}" == "40"
-  expect "{solved.after(["wait"]).cost}" == "194/5"
-  expect "{solved.after([]).cost}" == "157/5"
-  expect solved.after([]).kind == :choice([false, false, true])
-}
-
-test "an observation that can't happen has no branch" {
-  solved = unfold(reader.read("""
-    chance slab: weak, strong, icy
-      1/3 weak, 2/3 strong
-    chance probe: soft, firm, slick
-      given slab
-      weak: soft
-      strong: firm
-      icy: slick
-    choice road: closed, open
-      knows probe
-    cost harm
-      given road, slab
-      open, weak: 9
-      *, *: 0
-    """))
-
-  expect chances(solved.after([])) == "[1/3, 2/3]"
-  expect solved.after(["soft", "open"]).kind == :ending
+  expect "{node_after(solved, ["close now"]).cost}" == "40"
+  expect "{node_after(solved, ["wait"]).cost}" == "194/5"
+  expect "{node_after(solved, []).cost}" == "157/5"
+  expect node_after(solved, []).kind == :choice([false, false, true])
 }
 
 test "the order in which a row lists its options doesn't stop forks from being shared" {
@@ -99,7 +79,7 @@ test "the order in which a row lists its options doesn't stop forks from being s
     """))
 
   expect solved.tree.nodes.size == 3
-  expect solved.after([]).kind == :choice([false, true])
+  expect node_after(solved, []).kind == :choice([false, true])
 }
 
 fn Fan.event_at(self, step: Size) -> Int {
@@ -181,7 +161,7 @@ test "no plan is cheaper than the thickened one" (seed: u64, length: Length) {
   generated = model.generate_with_few_plans(seed, length)
   solved = unfold(reader.read(generated.source()))
   cheapest = generated.cheapest()
-  expect solved.after([]).cost == ratio(cheapest, model.sixths * generated.scale())
+  expect node_after(solved, []).cost == ratio(cheapest, model.sixths * generated.scale())
 
   worlds = generated.possible_worlds()
   expect generated.cheapest_by_groups(worlds, generated.choices()) == cheapest
@@ -245,65 +225,4 @@ test "however it's wired, a network is refused exactly when it couldn't be playe
   } else {
     expect unfold(wired).steps.map(step => step.name).sorted() == events
   }
-}
-
-// One pit is dug, at any of the sites.
-fn choice_of_sites(count: Size) -> Text {
-  sites = List.filled_by(count, site => "site {site}")
-  var source = """
-    choice dig at: {sites.join(", ")}
-    chance slab: weak, strong
-      1/4 weak, 3/4 strong
-    choice road: closed, open
-      knows {sites.join(", ")}
-    cost harm
-      given road, slab
-      closed, *: 40
-      open, weak: 200
-      open, strong: 0
-
-    """
-
-  for site in sites {
-    source += """
-      chance {site}: fails, holds, not dug
-        given dig at, slab
-        {site}, weak: 4/5 fails, 1/5 holds
-        {site}, strong: 1/10 fails, 9/10 holds
-        *, *: not dug
-
-      """
-  }
-
-  source
-}
-
-// It has 160 possible paths, among 280 billion combinations.
-test "pits that weren't dug take no time" {
-  solved = unfold(reader.read(choice_of_sites(20)))
-  expect "{solved.after([]).cost}" == "21"
-  expect chances(solved.after(["site 19"])) == "[11/40, 29/40]"
-}
-
-test "an observation keeps its branch if just one mix of hidden causes can explain it" {
-  (wind, slab) = (each(0..3), each(0..3))
-  solved = unfold(reader.read("""
-    chance wind: 0, 1, 2
-      1/3 0, 1/3 1, 1/3 2
-    chance slab: 0, 1, 2
-      given wind
-      *: 1/3 0, 1/3 1, 1/3 2
-    chance pit: fails, holds
-      given wind, slab
-      {wind}, {slab}: 1/2 fails, 1/2 holds
-      *, *: holds
-    choice road: closed, open
-      knows pit
-    cost worry
-      given pit
-      fails: 1
-      holds: 0
-    """))
-
-  expect chances(solved.after([])) == "[1/18, 17/18]"
 }

@@ -1,3 +1,6 @@
+import ./drawing
+import ./fan
+
 const storm: Str = embed "../examples/storm.txt"
 const slab = "chance slab: weak, strong\n  1/4 weak, 3/4 strong\n"
 
@@ -127,6 +130,20 @@ test "a stray word on any indented line is refused at that line" {
     damaged = "{lines[..=at].join("\n")} oops\n{lines[at + 1..].join("\n")}"
     expect read(damaged) fails Mistake { line: at + 1, .. }
   }
+}
+
+test "a damaged network is drawn, or refused at one of its lines" (position: u16, new_byte: u8?) {
+  var damaged = copy storm.bytes
+  index = Int(position) % damaged.size
+  if new_byte is some(byte) { damaged[index] = byte } else { damaged.truncate(index) }
+
+  source = damaged.utf8_lossy()
+  solved = fan.unfold(read(source)) catch mistake {
+    expect 1 <= mistake.line <= max(source.lines().size, 1)
+    return
+  }
+
+  expect drawing.draw(solved).ends_with("</svg>\n")
 }
 
 test "whatever an outcome is called, it's certain as a chance's only line" {

@@ -1,6 +1,90 @@
+// These tests reach the look-ahead as the program does, by unfolding a tree or by stepping a walk.
 import random
+import ./fan { chances, node_after, unfold }
 import ./reader
-import ./timeline
+import ./walk { Walk }
+
+test "an observation that can't happen has no branch" {
+  solved = unfold(reader.read("""
+    chance slab: weak, strong, icy
+      1/3 weak, 2/3 strong
+    chance probe: soft, firm, slick
+      given slab
+      weak: soft
+      strong: firm
+      icy: slick
+    choice road: closed, open
+      knows probe
+    cost harm
+      given road, slab
+      open, weak: 9
+      *, *: 0
+    """))
+
+  expect chances(node_after(solved, [])) == "[1/3, 2/3]"
+  expect node_after(solved, ["soft", "open"]).kind == :ending
+}
+
+test "an observation keeps its branch if just one mix of hidden causes can explain it" {
+  (wind, slab) = (each(0..3), each(0..3))
+  solved = unfold(reader.read("""
+    chance wind: 0, 1, 2
+      1/3 0, 1/3 1, 1/3 2
+    chance slab: 0, 1, 2
+      given wind
+      *: 1/3 0, 1/3 1, 1/3 2
+    chance pit: fails, holds
+      given wind, slab
+      {wind}, {slab}: 1/2 fails, 1/2 holds
+      *, *: holds
+    choice road: closed, open
+      knows pit
+    cost worry
+      given pit
+      fails: 1
+      holds: 0
+    """))
+
+  expect chances(node_after(solved, [])) == "[1/18, 17/18]"
+}
+
+// One pit is dug, at any of the sites.
+fn choice_of_sites(count: Size) -> Text {
+  sites = List.filled_by(count, site => "site {site}")
+  var source = """
+    choice dig at: {sites.join(", ")}
+    chance slab: weak, strong
+      1/4 weak, 3/4 strong
+    choice road: closed, open
+      knows {sites.join(", ")}
+    cost harm
+      given road, slab
+      closed, *: 40
+      open, weak: 200
+      open, strong: 0
+
+    """
+
+  for site in sites {
+    source += """
+      chance {site}: fails, holds, not dug
+        given dig at, slab
+        {site}, weak: 4/5 fails, 1/5 holds
+        {site}, strong: 1/10 fails, 9/10 holds
+        *, *: not dug
+
+      """
+  }
+
+  source
+}
+
+// It has 160 possible paths, among 280 billion combinations.
+test "pits that weren't dug take no time" {
+  solved = unfold(reader.read(choice_of_sites(20)))
+  expect "{node_after(solved, []).cost}" == "21"
+  expect chances(node_after(solved, ["site 19"])) == "[11/40, 29/40]"
+}
 
 fn coin(name: Str) -> Text { "chance {name}: y, n\n  1/2 y, 1/2 n\n" }
 
@@ -53,15 +137,15 @@ test "however shared causes are linked and listed, one path is walked at once" (
   var rng = random.new(seed)
   source = reader.read(storm_network(30, each(Link.all), each(Listing.all), edit rng))
   order = timeline.order(source.variables)
-  var walk = Walk(source, order)
+  var walking = Walk(source, order)
   for step in 0..order.size {
     var possible = List<Size>()
-    for state in walk.open_states(step) {
-      if walk.enter(step, state) is not none { possible.push(state) }
+    for state in walking.open_states(step) {
+      if walking.enter(step, state) is not none { possible.push(state) }
     }
 
     expect possible.size > 0
-    expect walk.enter(step, possible[rng.below(possible.size)]) is not none
+    expect walking.enter(step, possible[rng.below(possible.size)]) is not none
   }
 }
 
@@ -117,6 +201,6 @@ test "a branch is entered just when some world that can happen takes it" (seed: 
   order = timeline.order(source.variables)
   worlds =
     List.filled_by(1 << order.size, mix => List<Size>.filled_by(order.size, id => (mix >> id) % 2))
-  var walk = Walk(source, order)
-  walk.expect_to_enter(0, worlds.filter(world => can_happen(source, world)))
+  var walking = Walk(source, order)
+  walking.expect_to_enter(0, worlds.filter(world => can_happen(source, world)))
 }
