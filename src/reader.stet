@@ -1,4 +1,5 @@
 // Reads a network from its text, and checks its names and tables. README.md describes the format.
+import ./comments { hides_no_comment }
 import ./fraction { Fraction }
 import ./lookup { Row, Table }
 import ./network { Cost, Kind, Lines, Network, Variable }
@@ -7,14 +8,15 @@ import ./syntax { Entry, Line, Mistake }
 // The headings are read first, so that an entry can refer to one below it.
 data Declared { name: Text, states: List<Text> }
 
-spec fn has_no_note(variable: Variable) -> Bool {
-  syntax.has_no_note(variable.name) and every state in variable.states { syntax.has_no_note(state) }
+spec fn names_hide_no_comment(variable: Variable) -> Bool {
+  hides_no_comment(variable.name) and every state in variable.states { hides_no_comment(state) }
 }
 
 pub fn read(source: Str) -> Network {
   // In the name of a choice, chance, cost, option or outcome, each # has a digit right after it.
   claim if succeeds {
-    result.variables.all(has_no_note) and result.costs.all(cost => syntax.has_no_note(cost.name))
+    result.variables.all(names_hide_no_comment)
+      and result.costs.all(cost => hides_no_comment(cost.name))
   }
 
   // No two costs have the same name.
@@ -68,7 +70,7 @@ fn set_once(edit setting: Text?, entry: Entry) {
 fn declare_variables(entries: [Entry]) -> List<Declared> {
   claim if succeeds {
     every own in result {
-      syntax.has_no_note(own.name) and every state in own.states { syntax.has_no_note(state) }
+      hides_no_comment(own.name) and every state in own.states { hides_no_comment(state) }
     }
   }
 

@@ -201,7 +201,7 @@ test "any name in any heading is kept whole if each # numbers something, or else
   expect at < good.size and (names + parsed.costs.map(cost => cost.name)).has(name)
 }
 
-test "a note is refused as one, even if it has a comma or a colon" {
+test "a comment in a name is refused as one, even if it has a comma or a colon" {
   heading = each("cost fee #ask Jo, or Al", "cost fee #TODO: ask", "choice road: a, b #TODO: ask")
   expect read(slab + heading) fails Mistake { line: 3, .. }
   expect refusal(slab + heading).contains("To write a comment")

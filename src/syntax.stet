@@ -1,4 +1,5 @@
 // Splits a network's text into entries. An entry is a heading, and the indented lines below it.
+import ./comments { hides_no_comment }
 
 // Something that the instructor has to mend. Lines count from 1.
 pub data Mistake { line: Int, message: Text }
@@ -56,12 +57,7 @@ fn is_unusual_line_break(char: Char) -> Bool {
   char is '\r' | '\u{b}' | '\u{c}' | '\u{85}' | '\u{2028}' | '\u{2029}'
 }
 
-fn content_of(raw: Str) -> Text { without_comment(raw.words().list().join(" ")) }
-
-// A # inside a line only begins a comment if it stands alone, so that "path #3" can be a name.
-fn without_comment(text: Str) -> Text {
-  if text.starts_with("#") { "" } else { text.cut_text(" # ").0.trim_suffix(" #") }
-}
+fn content_of(raw: Str) -> Text { comments.without_comment(raw.words().list().join(" ")) }
 
 fn start_entry(line: Line) -> Entry {
   (word, rest) = line.text.cut(' ')
@@ -97,35 +93,20 @@ fn Entry.add_detail(edit self, line: Line) {
   list = Line { number: line.number, text }
 }
 
-// Each # has a digit right after it, as in "path #3", so it wasn't meant to begin a comment.
-pub spec fn has_no_note(name: Str) -> Bool {
-  every at, byte in name.bytes {
-    if byte == '#' { at + 1 < name.size and '0' <= name[at + 1] <= '9' }
-  }
-}
-
 // Checks a name that was written on this line.
 pub fn Line.name(self, written: Str) -> Text {
-  claim if succeeds { has_no_note(result) }
+  claim if succeeds { hides_no_comment(result) }
 
   name = written.trim()
   if name.is_empty() { fail @mistake("a name is missing") }
-  for at, byte in name.bytes {
-    if byte == '#' and name.get(at + 1) is not some('0'..='9') {
-      fail @mistake(
-        "'{name}' can't be a name, since a # in one needs a digit right after it."
-          + " To write a comment, put a space on each side of the #"
-      )
-    }
-  }
-
+  if comments.fault_in_name(name) is some(fault) { fail @mistake(fault) }
   if name == "*" or name.has(',') or name.has(':') { fail @mistake("'{name}' can't be a name") }
   name
 }
 
 // Reads different names with commas between them.
 pub fn Line.names(self, written: Str) -> List<Text> {
-  claim if succeeds { result.all(name => has_no_note(name)) }
+  claim if succeeds { result.all(name => hides_no_comment(name)) }
 
   var names = List<Text>()
   for part in written.split(',') {
@@ -137,13 +118,11 @@ pub fn Line.names(self, written: Str) -> List<Text> {
   names
 }
 
-// Reads a heading's options or outcomes. A row may begin or end with any of them.
+// Reads a heading's options or outcomes.
 pub fn Line.states(self, written: Str) -> List<Text> {
   states = @names(written)
-  if states.first_where(state => without_comment(state) != state) is some(state) {
-    fail @mistake(
-      "'{state}' can't be an option or outcome, since its # would begin a comment in a row"
-    )
+  for state in states {
+    if comments.fault_in_state(state) is some(fault) { fail @mistake(fault) }
   }
 
   states
