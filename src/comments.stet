@@ -1,12 +1,20 @@
 // All the rules for #, which begins a comment, but may also number something, as in "path #3".
-// Each function takes text that has been trimmed.
 
-pub fn begins_as_comment(text: Str) -> Bool { text.starts_with("#") }
+fn begins_as_comment(text: Str) -> Bool { text.starts_with("#") }
 
-// A # inside a line only begins a comment if it stands alone. The line's words have single spaces
-// between them.
-pub fn without_comment(line: Str) -> Text {
-  if begins_as_comment(line) { "" } else { line.cut_text(" # ").0.trim_suffix(" #") }
+// Whether a line is neither blank nor all comment.
+pub fn has_content(line: Str) -> Bool {
+  text = line.trim_start()
+  not text.is_empty() and not begins_as_comment(text)
+}
+
+// A line's words before any comment, with single spaces between them. A # inside a line only begins
+// a comment if it stands alone.
+pub fn content_of(line: Str) -> Text {
+  if not has_content(line) { return "" }
+
+  spaced = line.words().list().join(" ")
+  spaced.cut_text(" # ").0.trim_suffix(" #")
 }
 
 // Each # has a digit right after it, so it wasn't meant to begin a comment.

@@ -5,7 +5,8 @@ import ./lookup { Row, Table }
 import ./network { Cost, Kind, Lines, Network, Variable }
 import ./syntax { Entry, Line, Mistake }
 
-// The headings are read first, so that an entry can refer to one below it.
+// A declaration whose names have been checked. That's done first, so that an entry can refer to one
+// below it.
 data Declared { name: Text, states: List<Text> }
 
 spec fn names_hide_no_comment(variable: Variable) -> Bool {
@@ -79,14 +80,14 @@ fn declare_variables(entries: [Entry]) -> List<Declared> {
     if entry.keyword is not :choice | :chance { continue }
 
     heading = entry.heading
-    (written, some(states)) = heading.text.cut(':')
+    written = entry.declaration
       else fail heading.mistake("expected '{entry.keyword} NAME: FIRST, SECOND, ...'")
-    name = heading.name(written)
+    name = heading.name(written.name)
     if declared.any(other => other.name == name) {
       fail heading.mistake("there's already a choice or chance called '{name}'")
     }
 
-    declared.push(Declared { name, states: heading.states(states) })
+    declared.push(Declared { name, states: heading.states(written.states) })
   }
 
   declared

@@ -10,6 +10,7 @@ test "indented lines belong to the heading above them" {
     Entry {
       keyword: :choice,
       heading: Line { number: 2, text: "path #3: a, b" },
+      declaration: Declaration { name: "path #3", states: ["a", "b"] },
       knows: Line { number: 4, text: "x" },
       given: Line { number: 5, text: "y" },
       rows: [Line { number: 6, text: "given up: a" }],
@@ -26,6 +27,17 @@ test "a line that's out of place is refused" {
   expect refusal("chance x\n  knows y") == "2: only a choice has 'knows'"
   expect refusal("cost x\n  given y\n  given z") == "3: this cost already has a 'given' line"
   expect refusal("title \u{1b}[2J") == "1: this line has a control character"
+}
+
+test "of two lines that are out of place or damaged, the topmost is refused" {
+  expect refusal("cost x\n  knows y\n  \u{1b}") == "2: only a choice has 'knows'"
+  expect refusal("cost x\n  \u{1b}\n  knows y") == "2: this line has a control character"
+  expect refusal("cost\n\u{1b}") == "1: expected something after 'cost'"
+
+  // Whether line 2 is out of place depends on what's below the damaged comment.
+  start = "chance x: knows y, a\n  knows y\n# one\rtwo\n"
+  expect refusal(start).starts_with("3: this line ends with an unusual line break")
+  expect refusal(start + "  a") == "2: only a choice has 'knows'"
 }
 
 test "names are trimmed, and can't be mistaken for punctuation or each other" {
