@@ -3,33 +3,34 @@
 import markup
 import unicode
 import unicode/wrapping
+import ./palette
 
 // Later pens are drawn over earlier ones, so gray never hides the plan.
-pub table Pen  | color: Literal | width: F64 {
-  aside        | "#a3adb8"      | 1.2
-  chosen_aside | "#a3adb8"      | 5.0
-  on_plan      | "#1660a8"      | 1.8
-  chosen       | "#1660a8"      | 5.0
-  tied         | "#d97a06"      | 5.0
+pub table Pen  | color: Literal     | width: F64 {
+  aside        | palette.light_gray | 1.2
+  chosen_aside | palette.light_gray | 5.0
+  on_plan      | palette.blue       | 1.8
+  chosen       | palette.blue       | 5.0
+  tied         | "#d97a06"          | 5.0
 }
 
 pub fn Pen.hides(self, other: Pen) -> Bool { Int(self) >= Int(other) and @width >= other.width }
 
 pub table Font | size: Int | weight: Int | color: Literal {
-  title        | 22        | 700         | "#17232f"
-  verdict      | 15        | 400         | "#1660a8"
-  strong       | 13        | 700         | "#17232f"
-  plain        | 13        | 400         | "#17232f"
-  faint        | 13        | 400         | "#5b6875"
-  note         | 11        | 400         | "#5b6875"
+  title        | 22        | 700         | palette.ink
+  verdict      | 15        | 400         | palette.blue
+  strong       | 13        | 700         | palette.ink
+  plain        | 13        | 400         | palette.ink
+  faint        | 13        | 400         | palette.dark_gray
+  note         | 11        | 400         | palette.dark_gray
   reversed     | 11        | 700         | "#8331a7"
   tie          | 11        | 700         | "#a85a00"
-  tag          | 13        | 700         | "#ffffff"
+  tag          | 13        | 700         | palette.white
 }
 
 pub table Shape | radius: Int | fill: Literal {
   choice        | 0           | "#cfe3f7"
-  chance        | 11          | "#ffffff"
+  chance        | 11          | palette.white
   ending        | 4           | "#f6efd9"
 }
 
@@ -153,7 +154,7 @@ pub fn Canvas.svg(self, title: Str, width: Int, height: Int) -> Text {
     <svg xmlns='http://www.w3.org/2000/svg' width='{width}' height='{height}'
       viewBox='0 0 {width} {height}' font-family='Helvetica, Arial, Liberation Sans, sans-serif'>
     <title>{title}</title>
-    <rect width='{width}' height='{height}' fill='#ffffff'/>
+    <rect width='{width}' height='{height}' fill='{palette.white}'/>
     {@bands}<g fill='none'>
     {lines}</g>
     {@marks}</svg>

@@ -7,6 +7,7 @@ import ./canvas { Canvas, Font, Point, Stroke }
 import ./fraction { Fraction }
 import ./frame { Frame, Scale }
 import ./linear { Linear }
+import ./palette
 import ./report { Places }
 import ./roster { color_of }
 import ./sweep { Range, Sweep }
@@ -22,9 +23,9 @@ const leader_length = 32
 
 const key = "A plan is thick where it's cheapest, and gray elsewhere. Dashed lines mark the flips."
 
-const elsewhere = Stroke { color: "#a3adb8", width: 1.2 }
-const flip_stroke = Stroke { color: "#5b6875", width: 1.0, dashes: "4 4" }
-const written_stroke = Stroke { color: "#17232f", width: 1.4 }
+const elsewhere = Stroke { color: palette.light_gray, width: 1.2 }
+const flip_stroke = Stroke { color: palette.dark_gray, width: 1.0, dashes: "4 4" }
+const written_stroke = Stroke { color: palette.ink, width: 1.4 }
 
 // What's labeled above the chart: a flip, the number as written, or a plan whose line leaves there.
 type Meaning = flip | written | plan(Size)

@@ -2,8 +2,9 @@
 import ./axis { Axis, Tick }
 import ./canvas { Canvas, Font, Point, Stroke }
 import ./fraction { Fraction }
+import ./palette
 
-const edge = Stroke { color: "#5b6875", width: 1.2 }
+const edge = Stroke { color: palette.dark_gray, width: 1.2 }
 const grid = Stroke { color: "#edf0f4", width: 1.0 }
 const gap = 10
 const name_room = 28

@@ -1,5 +1,6 @@
 // The numbered plans beside the chart, in the text's words.
 import ./canvas { Canvas, Font, Point }
+import ./palette
 import ./report { Places }
 import ./sweep { Sweep }
 
@@ -8,8 +9,16 @@ const indent = 16
 const gap = 24
 
 const colors: List<Literal> = [
-  "#1660a8", "#d06a00", "#1e8449", "#c0262d", "#7b3fb5",
-  "#0b8a94", "#8a5424", "#d1388f", "#76800c", "#23286b",
+  palette.blue,
+  "#d06a00",
+  "#1e8449",
+  "#c0262d",
+  "#7b3fb5",
+  "#0b8a94",
+  "#8a5424",
+  "#d1388f",
+  "#76800c",
+  "#23286b",
 ]
 
 // `plan` is the position of its range.
