@@ -18,7 +18,7 @@ pub fn Pen.hides(self, other: Pen) -> Bool { Int(self) >= Int(other) and @width 
 
 pub table Font | size: Int | weight: Int | color: Literal {
   title        | 22        | 700         | palette.ink
-  verdict      | 15        | 400         | palette.blue
+  subtitle     | 15        | 400         | palette.blue
   strong       | 13        | 700         | palette.ink
   plain        | 13        | 400         | palette.ink
   faint        | 13        | 400         | palette.dark_gray
@@ -34,6 +34,7 @@ pub table Shape | radius: Int | fill: Literal {
   ending        | 4           | "#f6efd9"
 }
 
+pub const margin = 24  // The space around a whole picture.
 pub const box_height = 22
 
 pub data Point { x: Int, y: Int }

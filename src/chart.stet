@@ -3,7 +3,7 @@
 // The lowest cost bends only downward, and no plan's line goes under it. So the space below it is
 // free for the plans' numbers, and lines leave the chart only by its top and sides.
 import ./axis { Axis, Label }
-import ./canvas { Canvas, Font, Point, Stroke }
+import ./canvas { Canvas, Font, Point, Stroke, margin }
 import ./fraction { Fraction }
 import ./frame { Frame, Scale }
 import ./linear { Linear }
@@ -11,9 +11,9 @@ import ./palette
 import ./report { Places }
 import ./roster { color_of }
 import ./sweep { Range, Sweep }
+import ./titles
 import ./wording
 
-const margin = 24
 const roster_top = 90
 const marks_bottom = 110
 const least_width = 560
@@ -40,37 +40,34 @@ type Chart { swept: read Sweep, area: Frame, sheet: Canvas }
 
 pub fn draw(swept: Sweep, asked_places: Size? = none) -> Text {
   places = Places(swept.dial, asked_places)
-  across = Scale { axis: Axis(swept.dial.from, swept.dial.to), name: across_name(swept) }
-  up = Scale { axis: cost_axis(swept.ranges), name: wording.with_unit("Expected cost", swept.unit) }
-  marks = find_marks(swept, places, across.axis, up.axis)
+  (across, up) = (Axis(swept.dial.from, swept.dial.to), cost_axis(swept.ranges))
+  marks = find_marks(swept, places, across, up)
+  var chart = Chart { swept, area: fit_frame(swept, across, up, marks), sheet: Canvas() }
+
+  title = swept.title else "Cheapest plans"
+  titles_right = titles.draw(edit chart.sheet, title, report.varying(swept.dial, places))
+  corner = chart.draw_plot(marks)
+  roster_start = Point { x: corner.x + margin, y: roster_top }
+  end = roster.draw(edit chart.sheet, swept, places, roster_start, corner.y)
+  chart.sheet.svg(title, max(end.x, titles_right) + margin, max(end.y, corner.y) + margin)
+}
+
+// The frame has room for the marks along its top, and for every plan's tag along its bottom and its
+// right side.
+fn fit_frame(swept: Sweep, across: Axis, up: Axis, marks: [Mark]) -> Frame {
   count = swept.ranges.size
   width = max(least_width, max(marks.sum(mark => mark.size()), count * tag_room(swept)))
   height = max(width * 3 / 4, count * tag_height)
 
   // Crowded marks are pushed far aside, and their lines need more height to be told apart.
   top = marks_bottom + max(leader_length, 6 * marks.size)
-  area = Frame(across, up, Point { x: margin, y: top }, width, height)
-
-  var chart = Chart { swept, area, sheet: Canvas() }
-  title = swept.title else "Cheapest plans"
-  varying = report.varying(swept.dial, places)
-  chart.sheet.text(:title, Point { x: margin, y: 42 }, title)
-  chart.sheet.text(:verdict, Point { x: margin, y: 66 }, varying)
-
-  corner = area.draw(edit chart.sheet)
-  chart.draw_lines()
-  chart.draw_marks(marks)
-  chart.tag_ranges()
-  chart.tag_right_ends()
-
-  bottom = corner.y + margin
-  chart.sheet.text(:note, Point { x: area.corner.x, y: bottom }, key)
-
-  right = max(corner.x, area.right() + leader_length + tag_room(swept))
-  start = Point { x: right + margin, y: roster_top }
-  end = roster.draw(edit chart.sheet, swept, places, start, bottom)
-  titles_right = margin + max(Font.title.measure(title), Font.verdict.measure(varying))
-  chart.sheet.svg(title, max(end.x, titles_right) + margin, max(end.y, bottom) + margin)
+  Frame(
+    Scale { axis: across, name: across_name(swept) },
+    Scale { axis: up, name: wording.with_unit("Expected cost", swept.unit) },
+    Point { x: margin, y: top },
+    width,
+    height,
+  )
 }
 
 fn tag_room(swept: Sweep) -> Size { canvas.tag_width("{swept.ranges.size}") + gap }
@@ -140,6 +137,19 @@ fn find_marks(swept: Sweep, places: Places, across: Axis, up: Axis) -> List<Mark
 
   marks.sort_with((a, b) => a.number.is_below(b.number))
   marks
+}
+
+// Draws the frame, all that's in and around it, and the key. Returns their bottom right corner.
+fn Chart.draw_plot(edit self, marks: [Mark]) -> Point {
+  corner = @area.draw(edit @sheet)
+  @draw_lines()
+  @draw_marks(marks)
+  @tag_ranges()
+  @tag_right_ends()
+
+  bottom = corner.y + margin
+  @sheet.text(:note, Point { x: @area.corner.x, y: bottom }, key)
+  Point { x: max(corner.x, @area.right() + leader_length + tag_room(@swept)), y: bottom }
 }
 
 fn Chart.point(self, cost: Linear, number: Fraction) -> Point {

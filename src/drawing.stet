@@ -1,13 +1,13 @@
 // Draws a solved tree from left to right, under a heading for each step.
-import ./canvas { Badge, Canvas, Font, Pen, Point, Shape }
+import ./canvas { Badge, Canvas, Font, Pen, Point, Shape, margin }
 import ./fan { Fan, Role }
 import ./fraction { Fraction }
 import ./layout { Column, Slot }
 import ./legend
+import ./titles
 import ./tree { Node, NodeId }
 import ./wording
 
-const margin = 24
 const padding = 10
 const spread = 26  // A fork's branches fan out over this width, before their labels begin.
 const line_height = 15
@@ -27,12 +27,8 @@ pub fn draw(solved: Fan, asked_places: Size? = none) -> Text {
   }
 
   title = solved.title else "Decision tree"
-  verdict = wording.verdict(solved, drawing.places)
-  drawing.sheet.text(:title, Point { x: margin, y: 42 }, title)
-  drawing.sheet.text(:verdict, Point { x: margin, y: 66 }, verdict)
-
+  titles_right = titles.draw(edit drawing.sheet, title, wording.verdict(solved, drawing.places))
   corner = drawing.draw_tree()
-  titles_right = margin + max(Font.title.measure(title), Font.verdict.measure(verdict))
   legend_right = legend.draw(edit drawing.sheet, margin, corner.y)
   width = max(corner.x, max(titles_right, legend_right)) + margin
   drawing.sheet.svg(title, width, corner.y + legend.height)
