@@ -66,6 +66,9 @@ data Crowd { count: Int, total: Int } where count > 0
 fn Crowd.shift(self) -> Int { @total / @count }
 
 // Keeps labels in order within `length`, and moves crowded ones apart. Returns where each begins.
+//
+// `layout.settle` pools the tree's slots by the same method, but weighs them and uses floats. Here
+// each label counts once, and whole numbers let the claims below be proved.
 pub fn spread(labels: [Label], length: Int) -> List<Int> {
   claim result.size == labels.size
   claim every at, label in labels { 0 <= result[at] and result[at] + label.size <= length }

@@ -102,36 +102,40 @@ fn relax(edit columns: [Column], at: Int) {
 }
 
 // Slots that touch and so move together, from `first` on, and how far they'd like to move.
-data Huddle { first: Size, shift: Mean }
+data Crowd { first: Size, shift: Mean }
 
 // Puts the slots as near to their wishes as they can be without overlapping. It stacks them, and
 // then shifts them, pooling neighbors whose shifts would make them collide.
+//
+// `axis.spread` pools labels by the same method, but the two would give different pixels. Here a
+// slot pulls once for each of its lines, a shift is rounded to the nearest pixel, and a column has
+// no ends to stay within.
 fn settle(edit slots: [Slot], wishes: [Mean]) {
-  var huddles = List<Huddle>(), stacked = 0
+  var crowds = List<Crowd>(), stacked = 0
   for position, wish in wishes {
     edit slot = slots[position]
     slot.y = stacked + slot.height() / 2
     stacked += slot.height()
 
-    var huddle = Huddle {
+    var crowd = Crowd {
       first: position,
       shift: Mean { ..wish, total: wish.total - wish.count * slot.y },
     }
 
-    while huddles.last() is some(above) and above.shift.get() > huddle.shift.get() {
-      huddle.first = above.first
-      huddle.shift.total += above.shift.total
-      huddle.shift.count += above.shift.count
-      _ = huddles.pop()
+    while crowds.last() is some(above) and above.shift.get() > crowd.shift.get() {
+      crowd.first = above.first
+      crowd.shift.total += above.shift.total
+      crowd.shift.count += above.shift.count
+      _ = crowds.pop()
     }
 
-    huddles.push(huddle)
+    crowds.push(crowd)
   }
 
   var end = slots.size
-  for huddle in reverse huddles {
-    shift = huddle.shift.get().round().to_int() else panic("every slot has a line to follow")
-    for edit slot in slots[huddle.first..end] { slot.y += shift }
-    end = huddle.first
+  for crowd in reverse crowds {
+    shift = crowd.shift.get().round().to_int() else panic("every slot has a line to follow")
+    for edit slot in slots[crowd.first..end] { slot.y += shift }
+    end = crowd.first
   }
 }
