@@ -52,12 +52,12 @@ test "with no places there's no point, and zero has no sign" {
   ) == ["≈2", "≈4", "≈0", "≈0", "≈-2", "≈10", "0", "-20"]
 }
 
-type Places = Int where 0 <= it <= 8
+type PlaceCount = Int where 0 <= it <= 8
 
 test "a decimal is off by at most half of its last place" (
   top: i32,
   bottom: Positive,
-  places: Places,
+  places: PlaceCount,
 ) {
   exact = number("{top}/{bottom}")
   written = exact.decimal(places)

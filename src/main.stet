@@ -13,14 +13,14 @@ import ./report
 import ./sweep
 import ./syntax { Mistake }
 
-type Places = Int where 0 <= it <= 6, "has to be a whole number from 0 to 6"
+type PlaceCount = Int where 0 <= it <= 6, "has to be a whole number from 0 to 6"
 
 // Unfolds a network of choices and chances into a decision tree, and finds the cheapest plan.
 data Options {
   network: cli.FileOrDash,  // the network to read, or - for standard input
   out: cli.File?,           // save to this file, and don't print
   text: Bool,               // write a text outline in place of the SVG
-  places: Places?,          // write costs with N decimal places, from 0 to 6
+  places: PlaceCount?,      // write costs with N decimal places, from 0 to 6
   vary: Int?,               // move the number in this line's row, and report the cheapest plans
   outcome: cli.AnyText?,    // in a chance's row, the outcome whose chance moves
   from: Text?,              // where the number starts, which for a chance is 0 by default

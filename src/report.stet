@@ -1,17 +1,18 @@
-// Writes the ranges of a moving number, and their plans, as text.
+// Puts the ranges of a moving number into words. `write` makes the whole report for --text, and the
+// chart and its roster use the same phrases and places.
 import ./dial { Dial }
 import ./sweep { Range, Sweep }
 import ./wording { exactly }
 
-const usual_places = 4
+const usual_vary_places = 4
 
 // The decimal places for the plans' costs, and for the moving number.
 pub data Places { cost: Size, number: Size }
 
 // The places that were asked for are for costs, so a moving chance keeps the usual ones.
 pub fn Places.new(moving: Dial, asked: Size?) -> Places {
-  cost = asked else usual_places
-  Places { cost, number: if moving.spot is :amount(_, _) { cost } else { usual_places } }
+  cost = asked else usual_vary_places
+  Places { cost, number: if moving.spot is :amount(_, _) { cost } else { usual_vary_places } }
 }
 
 pub fn write(swept: Sweep, asked_places: Size? = none) -> Text {

@@ -1,8 +1,14 @@
-// The words and numbers that the picture and the outline have in common.
+// Words and numbers that several outputs share. `cost_places` and `verdict` are for the tree, in
+// its picture and its outline. `exactly` and `with_unit` also serve the report and chart of --vary.
 import big { Integer }
 import ./fan { Fan }
 import ./fraction { Fraction }
 import ./tree { Node, NodeId }
+
+const usual_tree_places = 2
+
+// README.md gives this number as proved, and the claims of `cost_places` only know it by name.
+claim usual_tree_places == 2
 
 spec fn shown(node: Node, places: Int) -> Int { node.cost.value().rounded(places) }
 
@@ -34,14 +40,16 @@ spec fn is_clear_at(nodes: [Node], places: Size) -> Bool {
 }
 
 // Costs are written with the fewest decimal places at which no near miss looks like a tie and no
-// ending looks like another, starting from those that were asked for, or else two. Costs that
+// ending looks like another, starting from those that were asked for, or else the usual. Costs that
 // differ at some places can round alike at the next, so each count is tried against the whole tree.
 pub fn cost_places(solved: Fan, asked: Size?) -> Size {
-  claim result >= (asked else 2) and is_clear_at(solved.tree.nodes, result)
-  claim every fewer in (asked else 2)..result { not is_clear_at(solved.tree.nodes, fewer) }
+  claim result >= (asked else usual_tree_places) and is_clear_at(solved.tree.nodes, result)
+  claim every fewer in (asked else usual_tree_places)..result {
+    not is_clear_at(solved.tree.nodes, fewer)
+  }
 
   nodes = solved.tree.nodes
-  var places: Size = asked else 2
+  var places: Size = asked else usual_tree_places
   while has_alike_endings(nodes, places) or nodes.any(node => has_false_tie(node, nodes, places)) {
     places += 1
   }
