@@ -16,7 +16,6 @@ None.
 ## Other rules that a user would notice
 
 ### Reading a network
-- The forecaster never forgets. Each choice knows the earlier choices and all that they knew.
 - Names are case-sensitive, and a run of spaces counts as one. A title or a unit may have any #.
 - Lines end with LF or CR LF. Any other line break, such as a lone CR, is refused, even in a comment.
 - A table needs a row even for a combination that can't happen. A missing row is reported before a useless one. The refusal names the first missing combination, in the order of the `given` line and the headings, or else the topmost useless row.
@@ -25,7 +24,6 @@ None.
 - There's no limit on a network's size. Each chance with two possible outcomes doubles the time, even one that affects nothing, so about 30 of them run for many minutes without warning.
 
 ### The tree
-- Every cost that's shown is a total, which includes what was spent on the way there.
 - Any identical remainder of the tree is shared, from a final cost up to a whole run of forks with the same branches, chances and costs. Two forks that only cost the same stay apart.
 - An outcome that can't happen has no branch. A chance whose outcomes all lead to the identical remainder has no fork, but a choice with one option is still shown.
 - A fork's branches are in the order of its heading, however a row lists them. Where chances are listed sets the order of the hidden forks and the `Reversed` lines.

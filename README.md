@@ -1,48 +1,118 @@
 # Road Closure Decision Fans
 
-`fans` unfolds a small network of choices, observations and chances into a decision tree. It puts
-events in the order that a forecaster would learn them, reverses chances where evidence arrives
-before the truth, and works backward to the cheapest expected plan. It draws the tree as an SVG,
-with identical endings shared, the cheapest branches thickened and ties marked.
+`fans` is for instructors who train avalanche forecasters to decide whether to close a road, wait,
+or dig a test pit first. You write a small network of choices, uncertain events and costs, and say
+what is known at each choice. `fans` puts the events in the order that a forecaster would learn
+them, and works backward to the plan with the lowest expected cost. It draws the result as a
+decision tree, or prints it as an outline.
 
-    stet release -o out/fans                      # builds it
-    out/fans examples/storm.txt -o out/storm.svg  # saves the picture. Without -o, it's printed
-    out/fans examples/tie.txt --text              # prints the tree as an outline
+## A first network
 
-A network named `-` is read from standard input. The exit code is 1 for a mistake in the network,
-2 for a wrong option or unreadable input, and 3 if the output can't be written.
+This is examples/tie.txt. A forecaster can close the road now, or pay for a pit and then decide. The
+pit is only a clue to whether the slab is weak.
 
-## Writing a network
-
-    title Is the road safe?
+    # A pit that's worth exactly what it costs. All of the numbers are invented.
+    title Is the pit worth digging?
     unit thousands of dollars
 
     choice first move: close now, dig a pit
 
     chance slab: weak, strong
-      1/4 weak, 3/4 strong
+      1/3 weak, 2/3 strong
 
-    chance test pit: fails, holds, not dug
-      given first move, slab  # what influences it
-      dig a pit, weak:   80% fails, 20% holds
-      dig a pit, strong: 0.1 fails, 0.9 holds
+    chance test pit: collapses, cracks, holds, not dug
+      given first move, slab
+      dig a pit, weak:   1/2 collapses, 1/4 cracks, 1/4 holds
+      dig a pit, strong: 1/6 collapses, 1/12 cracks, 3/4 holds
       close now, *:      not dug
 
     choice road: closed, open
-      knows test pit    # what has been observed by now
-      given first move  # what limits the options
+      knows test pit
+      given first move
       close now: closed
       dig a pit: closed, open
 
+    cost fieldwork
+      given first move
+      close now: 0
+      dig a pit: 6
+
     cost consequences
       given road, slab
-      closed, *:    40
-      open, weak:   200
+      closed, *:    36
+      open, weak:   180
       open, strong: 0
 
+From the project's folder, build the program and print the tree:
+
+    stet release -o out/fans
+    out/fans examples/tie.txt --text
+
+The second command prints this:
+
+    Is the pit worth digging?
+    Lowest expected cost: 36 (thousands of dollars)
+    Reversed: slab, given test pit
+
+    first move: 36
+    ├━ close now (tie) → road: 36
+    │  └━ closed (best) → 36
+    └━ dig a pit (tie) → test pit: 36
+       ├─ 5/18 collapses → road: 42 [1]
+       │  ├━ closed (best) → 42
+       │  └─ open → slab: 114
+       │     ├─ 3/5 weak → 186
+       │     └─ 2/5 strong → 6
+       ├─ 5/36 cracks → road: 42, same as [1]
+       └─ 7/12 holds → road: ≈31.71
+          ├─ closed → 42
+          └━ open (best) → slab: ≈31.71
+             ├─ 1/7 weak → 186
+             └─ 6/7 strong → 6
+
+Each line of the tree is a branch: an option, or an outcome with its chance. After the arrow comes
+the next choice or chance with its expected cost, or just a cost if the path ends there. Every cost
+is a total, which includes what was spent on the way. One that begins with ≈ has been rounded.
+
+- `(best)` marks the option with the lowest expected cost at its choice. If the pit holds, it's best
+  to open the road.
+- `(tie)` marks each of several options that share the lowest cost exactly. Closing now and digging
+  both cost 36, so this pit is worth just what it costs.
+- `Reversed: slab, given test pit` says that the pit is seen before the slab that causes it. The
+  network gives the pit's chances for each slab, and the tree turns that around. The chance of a
+  weak slab starts at 1/3, but is 3/5 once the pit collapses, and 1/7 if it holds.
+- `same as [1]` says that the tree goes on just as it does under the line that ends with `[1]`. A
+  crack leaves the same chances and costs as a collapse, so they're written once.
+
+Without `--text`, it draws the same tree as an SVG picture, which a browser or a slide can show:
+
+    out/fans examples/tie.txt -o out/tie.svg
+
+The picture shares identical endings, thickens the cheapest options and has a key. Each node's
+tooltip has its exact cost.
+
+`-o` or `--out` saves any output to a file, and without it the output is printed. A run that fails
+leaves the old file alone. A network named `-` is read from standard input. The exit code is 1 for a
+mistake in the network, 2 for a wrong option or unreadable input, and 3 if the output can't be
+written.
+
+## Writing a network
+
+A network is a list of entries like those above. Each has a heading, and may have indented lines.
+
+- `choice NAME: ...` lists a choice's options. Its `knows` line names what has been observed by
+  then. The forecaster never forgets, so a choice also knows the earlier choices and all that they
+  knew.
+- `chance NAME: ...` lists an uncertain event's outcomes, and its rows give their chances.
+- `cost NAME` has rows that each give an amount.
+- A `given` line names what the rows depend on: what influences a chance or a cost, or what limits a
+  choice's options.
+
+These are the rest of the rules:
+
 - List choices in the order that they're made. Chances and costs can go anywhere.
-- Write chances from cause to effect, as fractions, decimals or percentages. Each row has to total
-  exactly one. An outcome on its own is certain, and one that's left out can't happen.
+- Write chances from cause to effect, as in `4/5`, `0.8` or `80%`. Each row has to total exactly
+  one. An outcome on its own is certain, and one that's left out can't happen.
 - An indented line with no colon that begins with the word `given` or `knows` is read as a list of
   names, unless it's a chance's only indented line, comments aside, and exactly one of its outcomes.
   Then that outcome is certain, even if it's called `given up`.
@@ -54,13 +124,15 @@ A network named `-` is read from standard input. The exit code is 1 for a mistak
 - `title` and `unit` are optional. Names can have spaces, but no commas or colons.
 - A `#` begins a comment if it starts a line, or stands alone, as in `open # add an escort`.
 - In the name of a choice, chance, cost, option or outcome, each `#` needs a digit from 0 to 9 right
-  after it, as in `path #3`. So `open #TODO` and `open# later` are refused. A note that begins with
-  a digit isn't caught: `#2 more ideas` is still part of a name.
+  after it, as in `path #3`. So `open #TODO` and `open# later` are refused. A comment that begins
+  with a digit isn't caught: `#2 more ideas` is still part of a name.
 - An option or outcome can't begin with `#`, since its row would be a comment. Write `path #3`, not
   `#3`.
 
-It's meant for small networks, as it walks every possible path. Four million take about 15 seconds
-if most of the tree is shared. Half a million with little to share take 2 to 4 GB of memory.
+## How large a network can be
+
+`fans` is meant for small networks, as it walks every possible path. Four million take about 15
+seconds if most of the tree is shared. Half a million with little to share take 2 to 4 GB of memory.
 
 A network with few paths can still be slow in these ways:
 - **Tangled evidence.** Before it takes a branch, it searches for hidden causes that could explain
@@ -148,7 +220,7 @@ endings that it has. Two larger jobs are only tested: giving the tree the right 
 and endings for your network, and putting the flips of `--vary` in the right places. So are reading
 the network and the options, and writing every outline, report and picture.
 
-Proved, for every network that's accepted:
+These rules are proved for every network that's accepted:
 - No two costs have the same name.
 - In the name of a choice, chance, cost, option or outcome, each `#` has a digit right after it.
 - Adding, subtracting, multiplying, dividing and comparing fractions is exact.
@@ -168,7 +240,7 @@ Proved, for every network that's accepted:
 - Rounding goes to the nearest, and a half to even. A number only goes without ≈ if its places hold
   it exactly. The digits that are then written are only tested.
 
-Proved with `--vary`:
+These are proved for `--vary`:
 - The ranges run from A to B with no gap or overlap, and none is empty. Neighbors have different
   plans.
 - In a plan, a choice knows every observation and choice that it's listed under.
@@ -179,33 +251,62 @@ Proved with `--vary`:
 - The labels in each row of the chart stay in order, apart and within the row, going by their
   guessed sizes.
 
-Checked on every run, which stops if a check fails:
+These are checked on every run, which stops if a check fails:
 - Cancelling a fraction leaves no remainder.
 - In the tree, every choice has a cheapest option, no option changes the chance of what was observed
   before it, and no path that can't happen is followed.
 - On the chart, each row has room for its labels.
 
-Only tested:
-- That the tree has the right forks, branches, conditional chances and endings for its network, and
-  leaves out no possible option or outcome. Every node is compared with a model, on random networks
-  with up to eight events, four choices, observations with two or three outcomes, fractional costs
-  and overlapping `*` rows. Networks with up to 2,500 plans are also compared with every plan.
-- That looking ahead rules out just the branches that can't happen, and is quick for causes that
-  many observations share, in random orders.
-- Reading a network, accepting a sound one, and refusing a faulty one at the line at fault, such as
-  a table with a gap or a choice that knows its own consequences. Small random tables are compared
-  with trying every combination, and wide ones are checked with their rows shuffled.
-- That `--out` never overwrites the network, and that a failed run leaves the old picture alone.
-- The outline and the picture, which tests read back and compare with the tree. They see that each
+The rest is only tested:
+- Tests check that the tree has the right forks, branches, conditional chances and endings for its
+  network, and leaves out no possible option or outcome. Every node is compared with a model, on
+  random networks with up to eight events, four choices, observations with two or three outcomes,
+  fractional costs and overlapping `*` rows. Networks with up to 2,500 plans are also compared with
+  every plan.
+- They check that looking ahead rules out just the branches that can't happen, and is quick for
+  causes that many observations share, in random orders.
+- They check that a sound network is accepted, and that a faulty one is refused at the line at
+  fault, such as a table with a gap or a choice that knows its own consequences. Small random tables
+  are compared with trying every combination, and wide ones are checked with their rows shuffled.
+- They check that `--out` never overwrites the network, and that a failed run leaves the old picture
+  alone.
+- They read the outline and the picture back, and compare them with the tree. They see that each
   line reaches the right node, that chances total one, that just the cheapest options are thick,
   that just the cheapest plan is in color, and that different endings never show the same number.
-- That `--places` reaches every cost and changes nothing else, and that a wrong N is refused. Trees
-  and charts are read back with it, and random reports are compared with ones rounded another way.
-- With `--vary`, reading A and B, which number moves, how the other outcomes share the rest, and
-  refusing a wrong option.
-- That each range's plan costs exactly the lowest expected cost, ends included, and is written out
-  correctly and differently from its neighbors. A model writes numbers into the same random
-  networks, at the ends of each range and inside it, solves them and follows the plan.
-- The text and the chart of `--vary`. Tests read the chart back by its ticks, and see that its
-  lines, marks and plan numbers are in the right places, that its list has the text's words, and
-  that no labels overlap, with up to 40 plans. A label's width is a generous guess for Helvetica.
+- They check that `--places` reaches every cost and changes nothing else, and that a wrong N is
+  refused. Trees and charts are read back with it, and random reports are compared with ones rounded
+  another way.
+- With `--vary`, they check how A and B are read, which number moves, how the other outcomes share
+  the rest, and that a wrong option is refused.
+- They check that each range's plan costs exactly the lowest expected cost, ends included, and is
+  written out correctly and differently from its neighbors. A model writes numbers into the same
+  random networks, at the ends of each range and inside it, solves them and follows the plan.
+- They read the chart back by its ticks, and see that its lines, marks and plan numbers are in the
+  right places, that its list has the words of `--text`, and that no labels overlap, with up to 40
+  plans. A label's width is a generous guess for Helvetica.
+- One whole tree and one whole chart are compared, byte for byte, with those in test/pictures.
+
+## Finding your way in the code
+
+src/main.stet reads the options and the network. It then solves the network or varies one number,
+and writes or draws the answer. Each module in src/ begins with a comment on its job.
+
+| Job | Modules |
+|-|-|
+| Read | `reader` builds a `network` from the entries that `syntax` finds. `comments` has the rules for `#`, and `lookup` checks tables and looks up their rows. |
+| Walk | `timeline` puts the events in order. `walk` steps along the paths, and `lookahead` tells it which can happen. Solving and varying both use these. |
+| Solve | `fan` unfolds the network into a `tree`. `optimality` proves that no plan through a tree is cheaper than the thickened one. |
+| Vary | `dial` finds the number that moves, and `sweep` finds its ranges. Their costs are in `linear`, and their plans in `playbook`. |
+| Write | `outline` writes the tree, and `report` the ranges. The pictures borrow phrases from `wording` and `report`. |
+| Draw the tree | `drawing` draws it, where `layout` puts the nodes, above a `legend`. |
+| Draw the chart | `chart` draws the ranges in a `frame`, each side of which is an `axis`, beside a `roster` of plans. |
+| Draw either | `canvas` makes the SVG, with colors from `palette`, and `titles` draws the top two lines. |
+| Calculate | `fraction` does exact arithmetic, and claims about it are stated in terms of `ratio`. |
+
+A module's tests are in the .tests file of the same name. The command's are in main.tests and
+main_*.tests, and the scripts in test/ try the built program. The other .tests files are helpers:
+`model` solves random networks in a slow, separate way, `moves` varies them, `tree_viewer` and
+`chart_viewer` read pictures back with `svg_text`, and `numbers` makes fractions.
+
+NOTES.md has the rules that a change must keep. To check one, run `stet prove --thorough` and then
+`stet test --thorough --scripts`.
